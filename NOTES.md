@@ -1,0 +1,21 @@
+# Notes
+
+## Open questions
+- **Do arguments and results alone decide a conflict?** The spec says so, but it also says that an
+  operation waits only for one that it doesn't commute with. The two differ when a bag or a queue
+  has several copies of an item: `remove x` commutes with an unfinished `add x` exactly when there
+  is another x to remove. Here the second sentence wins, so those pairs also look at the copies.
+- **What ends a deadlock?** The spec is silent. The transaction whose wait closes a cycle is aborted.
+- **May a waiting operation be overtaken?** Yes, since making a newcomer queue behind it would be a
+  wait for something that hasn't run. So a steady stream of readers can starve a writer.
+
+## Rules that must always hold
+1. Undoing my transaction takes back all of its changes, and never disturbs anyone else's.
+2. My operation waits only for an unfinished one that it doesn't commute with, and I'm told which
+   one, and why.
+3. If my transaction commits, every answer that I got is the one I'd get by running the committed
+   transactions alone, in commit order.
+4. Once I'm told that my transaction committed, no crash loses it. A crash leaves nothing of a
+   transaction that didn't commit.
+5. Transactions never wait for each other forever.
+6. A damaged store is reported, and never read as if it held something else.
