@@ -1,0 +1,24 @@
+// What a transaction can ask of a collection, and what it's told.
+
+pub type Kind = set | bag | queue
+
+pub table Verb | word: Str    | takes_item: Bool {
+  add          | "add"        | true
+  remove       | "remove"     | true
+  contains     | "contains"   | true
+  count        | "count"      | true
+  size         | "size"       | false
+  first        | "first"      | false
+  take_first   | "take-first" | false
+}
+
+pub table supports(kind: Kind, verb: Verb) -> Bool {
+  :queue       | :remove               => false
+  :set or :bag | :first or :take_first => false
+  _            | _                     => true
+}
+
+// `item` is ignored unless the verb takes one.
+pub data Operation { verb: Verb, item: Text = "" }
+
+pub type Answer = ok | yes | no | number(Int) | item(Text) | empty
