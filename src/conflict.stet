@@ -48,7 +48,7 @@ pub type Clash =
   | copies      // how many copies of it there are
   | order       // which of two items is further back in a queue
   | front       // which item is first in a queue
-  // The rest make no difference if the collection has a copy to spare.
+  // The rest make no difference if the collection has a copy to spare (see escrow.stet).
   | added_copy  // the later one needs a copy of the item that the earlier one added
   | seen_copy   // the later one removes a copy of the item that the earlier one saw
   | seen_front  // the later one takes the item that the earlier one saw first in a queue

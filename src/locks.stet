@@ -1,0 +1,115 @@
+// The locks that unfinished transactions hold on one collection. They're indexed so that the cost
+// of judging an operation doesn't grow with the number of items that are locked.
+import ./collection { Collection }
+import ./conflict { Access, Clash, Mode, clash }
+import ./escrow { Share }
+
+// An unfinished operation that another has to wait for. `step` is its place in its transaction.
+pub data Blocker { holder: Text, step: Size, clash: Clash }
+
+data Lock { mode: Mode, step: Size }
+
+// What one transaction holds on one item: its first lock in each mode, and its share of the copies.
+data Stake { holder: Text, locks: List<Lock> = [], share: Share = Share {} }
+
+data Sample { item: Text, step: Size }
+
+pub type Locks {
+  stakes_by_item: Map<Text, List<Stake>> = Map(),
+  items_by_holder: Map<Text, List<Text>> = Map(),
+  // For clashes between different items, the first two items that each holder locked in each mode.
+  // Two are enough to find one that differs from any given item.
+  samples: Map<Mode, Map<Text, List<Sample>>> = Map(),
+}
+
+pub fn Locks.new() -> Locks { Locks {} }
+
+pub fn Locks.acquire(edit self, holder: Str, access: Access, step: Size) {
+  edit stakes = @stakes_by_item.get_or_insert(access.item, [])
+  at = stakes.find_where(stake => stake.holder == holder) else stakes.size
+  if at == stakes.size {
+    stakes.push(Stake { holder })
+    @items_by_holder.get_or_insert(holder, []).push(access.item)
+  }
+
+  stakes[at].add(Lock { mode: access.mode, step })
+
+  edit samples = @samples.get_or_insert(access.mode, Map()).get_or_insert(holder, [])
+  if samples.size < 2 and samples.all(sample => sample.item != access.item) {
+    samples.push(Sample { item: access.item, step })
+  }
+}
+
+fn Stake.add(edit self, lock: Lock) {
+  @share = @share.after(lock.mode)
+
+  // Once the holder has taken the item that it saw first, it doesn't matter what comes next.
+  if lock.mode is :took { @locks.retain(held => held.mode is not :saw_first) }
+  if @locks.all(held => held.mode != lock.mode) { @locks.push(lock) }
+}
+
+pub fn Locks.release(edit self, holder: Str) {
+  items = @items_by_holder.swap_remove(holder) else return
+  for item in items {
+    edit stakes = @stakes_by_item[item]
+    stakes.retain(stake => stake.holder != holder)
+    if stakes.is_empty() { @stakes_by_item.swap_remove(item) }
+  }
+
+  for _, edit holders in @samples { holders.swap_remove(holder) }
+}
+
+// Returns one blocker for each transaction that `asker` has to wait for. `target` is the collection
+// as it is before the access.
+pub fn Locks.blockers(self, asker: Str, access: Access, target: Collection) -> List<Blocker> {
+  var blockers = @on_same_item(asker, access, target) + @on_other_items(asker, access)
+  blockers.sort_by(blocker => blocker.holder[..])
+  blockers.dedup_by(blocker => blocker.holder[..])
+  blockers
+}
+
+fn Locks.on_same_item(self, asker: Str, access: Access, target: Collection) -> List<Blocker> {
+  stakes = @stakes_by_item.get(access.item) else return []
+
+  // The copies and the shares are those that the access would leave.
+  share_before = stakes.first_where(stake => stake.holder == asker)?.share else Share {}
+  share = share_before.after(access.mode)
+  copies = target.tally.count(access.item) + share.added - share_before.added
+  at_risk = stakes.sum(stake => stake.share.at_risk()) + share.at_risk() - share_before.at_risk()
+  is_asker_short = not share.is_covered(copies, at_risk)
+
+  var blockers = List<Blocker>()
+  for stake in stakes {
+    is_holder_short = not stake.share.is_covered(copies, at_risk)
+    for lock in stake.locks {
+      found = clash(lock.mode, access.mode, is_same_item: true) else continue
+      must_wait = match found {
+        :size | :presence | :copies | :order | :front => true
+        :added_copy => is_holder_short or (is_asker_short and stake.share.at_risk() > 0)
+        :seen_copy => is_holder_short
+        :seen_front => is_holder_short or target.order.get(1) != access.item
+      }
+
+      if must_wait and stake.holder != asker {
+        blockers.push(Blocker { holder: stake.holder, step: lock.step, clash: found })
+      }
+    }
+  }
+
+  blockers
+}
+
+fn Locks.on_other_items(self, asker: Str, access: Access) -> List<Blocker> {
+  var blockers = List<Blocker>()
+  for mode, holders in @samples {
+    found = clash(mode, access.mode, is_same_item: false) else continue
+    for holder, samples in holders {
+      if holder != asker
+          and samples.first_where(sample => sample.item != access.item) is some(other) {
+        blockers.push(Blocker { holder, step: other.step, clash: found })
+      }
+    }
+  }
+
+  blockers
+}

@@ -1,0 +1,71 @@
+import ./change { Change }
+import ./operation { Kind }
+
+fn holding(kind: Kind, items: [Str]) -> Collection {
+  var target = Collection(kind)
+  for item in items {
+    target.apply(Change { action: if kind is :queue { :push_back } else { :add }, item })
+  }
+
+  target
+}
+
+// Each lock's step is its place in the list.
+fn locked(held: [(Str, Mode, Str)]) -> Locks {
+  var locks = Locks()
+  for step, (holder, mode, item) in held { locks.acquire(holder, Access { mode, item }, step) }
+  locks
+}
+
+fn Locks.waits(self, mode: Mode, item: Str, target: Collection) -> Text {
+  blockers = @blockers("me", Access { mode, item }, target)
+  blockers.map(blocker => "{blocker.holder} {blocker.step} {blocker.clash.name}").join(", ")
+}
+
+test "size waits for each other transaction that changed something, until it lets go" {
+  var locks = locked([
+    ("ann", :inserted, "a"),
+    ("ann", :inserted, ""),
+    ("bob", :inserted, "b"),
+    ("me", :inserted, "c"),
+  ])
+  tags = holding(:set, ["a", "", "b", "c"])
+  expect locks.waits(:inserted, "d", tags) == ""
+  expect locks.waits(:saw_size, "", tags) == "ann 1 size, bob 2 size"
+
+  locks.release("ann")
+  expect locks.waits(:saw_size, "", tags) == "bob 2 size"
+
+  for holder in ["bob", "me"] { locks.release(holder) }
+  expect locks.stakes_by_item.is_empty() and locks.items_by_holder.is_empty()
+}
+
+test "two unfinished adds aren't spares for each other" {
+  locks = locked([("ann", :added, "x"), ("bob", :added, "x")])
+  mode = each(Mode.removed, Mode.saw_present)
+  expect locks.waits(mode, "x", holding(:bag, ["x", "x"])) == "ann 0 added_copy, bob 1 added_copy"
+  expect locks.waits(mode, "x", holding(:bag, ["x", "x", "x"])) == ""
+}
+
+test "a copy that was removed and put back isn't spare" {
+  locks = locked([("ann", :removed, "x"), ("ann", :added, "x")])
+  expect locks.waits(:removed, "x", holding(:bag, ["x"])) == "ann 1 added_copy"
+  expect locks.waits(:saw_present, "x", holding(:bag, ["x"])) == ""
+}
+
+test "only the last copy that someone has seen is held back" {
+  locks = locked([("ann", :saw_present, "x")])
+  expect locks.waits(:removed, "x", holding(:bag, ["x", "x"])) == ""
+  expect locks.waits(:removed, "x", holding(:bag, ["x"])) == "ann 0 seen_copy"
+}
+
+test "an item that someone saw first can be taken if the same one comes next" {
+  locks = locked([("ann", :saw_first, "x")])
+  expect locks.waits(:took, "x", holding(:queue, ["x", "x"])) == ""
+  expect locks.waits(:took, "x", holding(:queue, ["x", "y", "x"])) == "ann 0 seen_front"
+}
+
+test "a clash with another item is found behind repeats of the same one" {
+  locks = locked([("ann", :pushed, "x"), ("ann", :pushed, "x"), ("ann", :pushed, "y")])
+  expect locks.waits(:pushed, "x", holding(:queue, ["x", "x", "y"])) == "ann 2 order"
+}
