@@ -1,0 +1,205 @@
+// Runs overlapping transactions. An operation is applied in place as soon as it commutes with all
+// the unfinished ones, and keeps its lock until its transaction ends. The engine does no input or
+// output: its caller has to store the records that it makes before reporting its events.
+import ./collection { change_for }
+import ./conflict { Access, Clash, access_of }
+import ./database { Database, Record, Undo }
+import ./locks { Blocker, Locks }
+import ./operation { Answer, Kind, Operation, supports }
+
+// `line` only serves to name the request in explanations.
+pub data Request { line: Int, collection: Text, operation: Operation }
+pub data Step { request: Request, answer: Answer }
+
+// An unfinished operation that a waiting one doesn't commute with.
+pub data Reason { holder: Text, step: Step, clash: Clash }
+
+pub type AbortCause = requested | left_unfinished
+
+pub type Event =
+  | answered(transaction: Text, step: Step)
+  // The step has the answer that it would get now. A wait is reported again if it gets new reasons.
+  | waiting(transaction: Text, step: Step, reasons: List<Reason>)
+  | committed(transaction: Text)
+  | aborted(transaction: Text, cause: AbortCause, undone: List<Undo>)
+
+data Wait { request: Request, reported: Set<Blocker> = Set() }
+
+data Transaction { steps: List<Step> = [], collections: Set<Text> = Set(), wait: Wait? = none }
+
+// What a request would come to if it ran now.
+data Trial { answer: Answer, access: Access, blockers: List<Blocker> }
+
+pub type Engine {
+  pub readonly database: Database,
+  transactions: Map<Text, Transaction> = Map(),
+  locks: Map<Text, Locks> = Map(),         // by collection
+  waiters: Map<Text, List<Text>> = Map(),  // by collection, longest wait first
+  unsettled: Deque<Text> = Deque(),        // collections whose waiters have to be tried again
+  records: List<Record> = [],
+  events: List<Event> = [],
+}
+
+pub fn Engine.new(take database: Database) -> Engine {
+  require database.unfinished.is_empty()
+
+  Engine { database }
+}
+
+pub fn Engine.take_records(edit self) -> List<Record> { replace(edit @records, []) }
+pub fn Engine.take_events(edit self) -> List<Event> { replace(edit @events, []) }
+
+pub fn Engine.is_unfinished(self, name: Str) -> Bool { @transactions.has(name) }
+
+pub fn Engine.is_waiting(self, name: Str) -> Bool {
+  @transactions.get(name) is some(transaction) and transaction.wait is not none
+}
+
+// Creating a collection is no part of any transaction.
+pub fn Engine.create(edit self, collection: Str, kind: Kind) {
+  require not @database.collections.has(collection)
+
+  @log(:created(collection, kind))
+}
+
+pub fn Engine.begin(edit self, name: Str) {
+  require not @is_unfinished(name)
+
+  @transactions[name] = Transaction {}
+}
+
+// Answers the request, or leaves the transaction waiting until some later call lets it through.
+pub fn Engine.perform(edit self, name: Str, request: Request) {
+  require @is_unfinished(name), not @is_waiting(name)
+  require @database.collections.get(request.collection) is some(target)
+    and supports(target.kind, request.operation.verb)
+
+  @attempt(name, request)
+  @settle()
+}
+
+pub fn Engine.commit(edit self, name: Str) {
+  require @is_unfinished(name), not @is_waiting(name)
+
+  if @database.unfinished.has(name) { @log(:committed(name)) }
+  @events.push(:committed(name))
+  @release(name)
+  @settle()
+}
+
+pub fn Engine.abort(edit self, name: Str) {
+  require @is_unfinished(name)
+
+  @roll_back(name, :requested)
+  @settle()
+}
+
+// No waiting operation gets to run in between.
+pub fn Engine.abort_all(edit self) {
+  for name in @transactions.keys().sorted() { @roll_back(name, :left_unfinished) }
+}
+
+fn Engine.log(edit self, take record: Record) {
+  @database.apply(record) catch _ {
+    panic("the locks let a change or its inverse become impossible")
+  }
+
+  @records.push(record)
+}
+
+fn Engine.trial(self, name: Str, request: Request) -> Trial {
+  target = @database.collections[request.collection]
+  answer = target.answer(request.operation)
+  access = access_of(target.kind, request.operation, answer)
+  blockers = @locks.get(request.collection)?.blockers(name, access, target) else []
+  Trial { answer, access, blockers }
+}
+
+fn Engine.attempt(edit self, name: Str, request: Request) {
+  trial = @trial(name, request)
+  step = Step { request, answer: trial.answer }
+  if trial.blockers.is_empty() {
+    @run(name, step, trial.access)
+  } else {
+    @wait(name, step, trial.blockers)
+  }
+}
+
+fn Engine.run(edit self, name: Str, take step: Step, access: Access) {
+  @stop_waiting(name)
+
+  collection = step.request.collection
+  kind = @database.collections[collection].kind
+  if change_for(kind, step.request.operation, step.answer) is some(change) {
+    @log(:changed(name, collection, change, change.inverse()))
+  }
+
+  // Even with no lock released, a waiter may now get another answer, and so have other reasons.
+  @unsettle(collection)
+
+  edit transaction = @transactions[name]
+  @locks.get_or_insert(collection, Locks()).acquire(name, access, transaction.steps.size)
+  transaction.collections.add(collection)
+  transaction.steps.push(step)
+  @events.push(:answered(name, step))
+}
+
+fn Engine.wait(edit self, name: Str, take step: Step, blockers: [Blocker]) {
+  var reported = Set<Blocker>()
+  if @transactions[name].wait.take() is some(earlier) {
+    reported = earlier.reported
+  } else {
+    @waiters.get_or_insert(step.request.collection, []).push(name)
+  }
+
+  @transactions[name].wait = Wait { request: step.request, reported: Set.of(blockers) }
+  reasons = blockers.filter(blocker => not reported.has(blocker)).map(blocker => @explain(blocker))
+  if reasons.is_empty() { return }
+
+  @events.push(:waiting(name, step, reasons))
+}
+
+fn Engine.explain(self, blocker: Blocker) -> Reason {
+  step = @transactions[blocker.holder].steps[blocker.step]
+  Reason { holder: blocker.holder, step, clash: blocker.clash }
+}
+
+fn Engine.stop_waiting(edit self, name: Str) {
+  wait = @transactions[name].wait.take() else return
+  edit waiters = @waiters[wait.request.collection]
+  waiters.retain(waiter => waiter != name)
+  if waiters.is_empty() { @waiters.swap_remove(wait.request.collection) }
+}
+
+fn Engine.roll_back(edit self, name: Str, take cause: AbortCause) {
+  @stop_waiting(name)
+  undone = @database.undo_plan(name)
+  if not undone.is_empty() { @log(:aborted(name)) }
+  @events.push(:aborted(name, cause, undone))
+  @release(name)
+}
+
+fn Engine.release(edit self, name: Str) {
+  transaction = @transactions.swap_remove(name) else panic("a transaction ended twice")
+  for collection in transaction.collections {
+    @locks[collection].release(name)
+    @unsettle(collection)
+  }
+}
+
+fn Engine.unsettle(edit self, collection: Str) {
+  if @waiters.has(collection) and not @unsettled.has(collection) {
+    @unsettled.push_back(collection)
+  }
+}
+
+// Tries waiters again, until all that are left have a reason to wait.
+fn Engine.settle(edit self) {
+  while @unsettled.pop_front() is some(collection) {
+    waiters = @waiters.get(collection) else continue
+    for name in copy waiters {
+      wait = @transactions[name].wait else panic("a listed waiter isn't waiting")
+      @attempt(name, wait.request)
+    }
+  }
+}

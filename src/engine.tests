@@ -1,0 +1,66 @@
+import ./operation { Verb }
+
+// Returns an engine with one collection, "c", on which ann, bob and cy have begun.
+fn started(kind: Kind) -> Engine {
+  var engine = Engine(Database())
+  engine.create("c", kind)
+  for name in ["ann", "bob", "cy"] { engine.begin(name) }
+  engine
+}
+
+fn Engine.news(edit self) -> Text {
+  lines = @take_events().map(event => match event {
+    :answered(name, step) => "{name} {step.answer}"
+    :waiting(name, _, reasons) =>
+      "{name} waits for {reasons.map(reason => reason.holder).join(" ")}"
+    :committed(name) => "{name} committed"
+    :aborted(name, _, undone) => "{name} undid {undone.size}"
+  })
+
+  lines.join(", ")
+}
+
+fn Engine.ask(edit self, name: Str, verb: Verb, item: Str = "") -> Text {
+  @perform(name, Request { line: 0, collection: "c", operation: Operation { verb, item } })
+  @news()
+}
+
+test "a waiter gets the answer that's right once the holder has ended" {
+  var engine = started(:set)
+  expect engine.ask("ann", :add, "red") == "ann yes"
+  expect engine.ask("bob", :add, "blue") == "bob yes"
+  expect engine.ask("bob", :contains, "red") == "bob waits for ann"
+  if each(true, false) {
+    engine.commit("ann")
+    expect engine.news() == "ann committed, bob yes"
+  } else {
+    engine.abort("ann")
+    expect engine.news() == "ann undid 1, bob no"
+  }
+}
+
+test "the longest wait ends first, and the other is explained again" {
+  var engine = started(:queue)
+  expect engine.ask("ann", :add, "a") == "ann ok"
+  expect engine.ask("cy", :add, "c") == "cy waits for ann"
+  expect engine.ask("bob", :add, "b") == "bob waits for ann"
+  engine.commit("ann")
+  expect engine.news() == "ann committed, cy ok, bob waits for cy"
+}
+
+test "a wait ends as soon as the operations commute, even if the holder goes on" {
+  var engine = started(:bag)
+  _ = engine.ask("cy", :add, "nut")
+  engine.commit("cy")
+  expect engine.ask("ann", :remove, "nut") == "cy committed, ann yes"
+  expect engine.ask("bob", :contains, "nut") == "bob waits for ann"
+  expect engine.ask("ann", :add, "nut") == "ann ok, bob yes"
+}
+
+test "a transaction that only looks logs nothing" {
+  var engine = started(:set)
+  expect engine.ask("ann", :remove, "red") == "ann no"
+  engine.commit("ann")
+  engine.abort_all()
+  expect engine.take_records() == [:created("c", :set)]
+}
