@@ -4,6 +4,7 @@
 import ./collection { change_for }
 import ./conflict { Access, Clash, access_of }
 import ./database { Database, Record, Undo }
+import ./deadlock { cycle_through }
 import ./locks { Blocker, Locks }
 import ./operation { Answer, Kind, Operation, supports }
 
@@ -14,7 +15,11 @@ pub data Step { request: Request, answer: Answer }
 // An unfinished operation that a waiting one doesn't commute with.
 pub data Reason { holder: Text, step: Step, clash: Clash }
 
-pub type AbortCause = requested | left_unfinished
+pub type AbortCause =
+  | requested
+  | left_unfinished
+  // from this transaction, through those it waits for, back to itself
+  | deadlock(cycle: List<Text>)
 
 pub type Event =
   | answered(transaction: Text, step: Step)
@@ -23,7 +28,7 @@ pub type Event =
   | committed(transaction: Text)
   | aborted(transaction: Text, cause: AbortCause, undone: List<Undo>)
 
-data Wait { request: Request, reported: Set<Blocker> = Set() }
+data Wait { request: Request, blockers: Set<Blocker> }
 
 data Transaction { steps: List<Step> = [], collections: Set<Text> = Set(), wait: Wait? = none }
 
@@ -36,6 +41,7 @@ pub type Engine {
   locks: Map<Text, Locks> = Map(),         // by collection
   waiters: Map<Text, List<Text>> = Map(),  // by collection, longest wait first
   unsettled: Deque<Text> = Deque(),        // collections whose waiters have to be tried again
+  suspects: Deque<Text> = Deque(),         // transactions whose wait may have closed a cycle
   records: List<Record> = [],
   events: List<Event> = [],
 }
@@ -147,16 +153,17 @@ fn Engine.run(edit self, name: Str, take step: Step, access: Access) {
 fn Engine.wait(edit self, name: Str, take step: Step, blockers: [Blocker]) {
   var reported = Set<Blocker>()
   if @transactions[name].wait.take() is some(earlier) {
-    reported = earlier.reported
+    reported = earlier.blockers
   } else {
     @waiters.get_or_insert(step.request.collection, []).push(name)
   }
 
-  @transactions[name].wait = Wait { request: step.request, reported: Set.of(blockers) }
+  @transactions[name].wait = Wait { request: step.request, blockers: Set.of(blockers) }
   reasons = blockers.filter(blocker => not reported.has(blocker)).map(blocker => @explain(blocker))
   if reasons.is_empty() { return }
 
   @events.push(:waiting(name, step, reasons))
+  @suspects.push_back(name)
 }
 
 fn Engine.explain(self, blocker: Blocker) -> Reason {
@@ -193,13 +200,29 @@ fn Engine.unsettle(edit self, collection: Str) {
   }
 }
 
-// Tries waiters again, until all that are left have a reason to wait.
+// Tries waiters again, until all that are left have a reason to wait and none is in a deadlock.
+// Cycles are only looked for when every wait is up to date, so none is missed or imagined.
 fn Engine.settle(edit self) {
-  while @unsettled.pop_front() is some(collection) {
-    waiters = @waiters.get(collection) else continue
-    for name in copy waiters {
-      wait = @transactions[name].wait else panic("a listed waiter isn't waiting")
-      @attempt(name, wait.request)
+  loop {
+    while @unsettled.pop_front() is some(collection) { @retry_waiters(collection) }
+
+    suspect = @suspects.pop_front() else return
+    if cycle_through(suspect, name => @waits_for(name)) is some(cycle) {
+      @roll_back(suspect, :deadlock(cycle))
     }
   }
+}
+
+fn Engine.retry_waiters(edit self, collection: Str) {
+  waiters = @waiters.get(collection) else return
+  for name in copy waiters {
+    wait = @transactions[name].wait else panic("a listed waiter isn't waiting")
+    @attempt(name, wait.request)
+  }
+}
+
+fn Engine.waits_for(self, name: Str) -> List<Text> {
+  transaction = @transactions.get(name) else return []
+  wait = transaction.wait else return []
+  wait.blockers.map(blocker => copy blocker.holder)
 }

@@ -14,6 +14,7 @@ fn Engine.news(edit self) -> Text {
     :waiting(name, _, reasons) =>
       "{name} waits for {reasons.map(reason => reason.holder).join(" ")}"
     :committed(name) => "{name} committed"
+    :aborted(name, :deadlock(cycle), _) => "{name} deadlocked in {cycle.join(" ")}"
     :aborted(name, _, undone) => "{name} undid {undone.size}"
   })
 
@@ -63,4 +64,22 @@ test "a transaction that only looks logs nothing" {
   engine.commit("ann")
   engine.abort_all()
   expect engine.take_records() == [:created("c", :set)]
+}
+
+test "the wait that closes a cycle aborts its own transaction, and the others go on" {
+  var engine = started(:set)
+  for name in ["ann", "bob", "cy"] { expect engine.ask(name, :add, name) == "{name} yes" }
+  expect engine.ask("ann", :contains, "bob") == "ann waits for bob"
+  expect engine.ask("bob", :contains, "cy") == "bob waits for cy"
+  expect engine.ask("cy", :contains, "ann")
+    == "cy waits for ann, cy deadlocked in cy ann bob cy, bob no"
+}
+
+test "a cycle through a lock that was taken during the wait is found" {
+  var engine = started(:set)
+  _ = engine.ask("ann", :size)
+  _ = engine.ask("bob", :contains, "blue")
+  expect engine.ask("bob", :add, "red") == "bob waits for ann"
+  expect engine.ask("cy", :contains, "red") == "cy no, bob waits for cy"
+  expect engine.ask("cy", :add, "blue") == "cy waits for ann bob, cy deadlocked in cy bob cy"
 }
