@@ -14,9 +14,10 @@ pub table Mode | is_change: Bool {
   saw_count    | false
   saw_first    | false
   saw_size     | false
+  saw_empty    | false  // a queue
 }
 
-// `item` means nothing for :saw_size.
+// `item` means nothing for :saw_size and :saw_empty.
 pub data Access { mode: Mode, item: Text }
 
 // An add or a remove that changed nothing has only looked, and so has a take from an empty queue.
@@ -31,7 +32,7 @@ table mode_of(kind: Kind, verb: Verb, answer: Answer) -> Mode {
   _      | :remove or :contains  | _      => :saw_absent
   _      | :count                | _      => :saw_count
   _      | :size                 | _      => :saw_size
-  _      | :first or :take_first | :empty => :saw_size
+  _      | :first or :take_first | :empty => :saw_empty
   _      | :first                | _      => :saw_first
   _      | :take_first           | _      => :took
 }
@@ -48,6 +49,7 @@ pub type Clash =
   | copies      // how many copies of it there are
   | order       // which of two items is further back in a queue
   | front       // which item is first in a queue
+  | emptiness   // whether a queue is empty
   // The rest make no difference if the collection has a copy to spare (see escrow.stet).
   | added_copy  // the later one needs a copy of the item that the earlier one added
   | seen_copy   // the later one removes a copy of the item that the earlier one saw
@@ -58,6 +60,14 @@ pub type Clash =
 pub fn clash(earlier: Mode, later: Mode, is_same_item: Bool) -> Clash? {
   if not earlier.is_change and not later.is_change { return none }
   if earlier is :saw_size or later is :saw_size { return :size }
+  if earlier is :saw_empty {
+    return if later is :pushed { :emptiness } else { none }
+  }
+
+  if later is :saw_empty {
+    return if earlier is :took { :emptiness } else { none }
+  }
+
   if is_same_item { same_item_clash(earlier, later) } else { other_item_clash(earlier, later) }
 }
 

@@ -15,5 +15,5 @@ test "the results matter" {
   expect judge(:set, (:size, "", :number(1)), (:add, "a", :no)) is none
   expect judge(:set, (:size, "", :number(1)), (:add, "a", :yes)) == :size
   expect judge(:queue, (:take_first, "", :item("a")), (:add, "b", :ok)) is none
-  expect judge(:queue, (:take_first, "", :empty), (:add, "b", :ok)) == :size
+  expect judge(:queue, (:take_first, "", :empty), (:add, "b", :ok)) == :emptiness
 }

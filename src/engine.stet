@@ -28,7 +28,7 @@ pub type Event =
   | committed(transaction: Text)
   | aborted(transaction: Text, cause: AbortCause, undone: List<Undo>)
 
-data Wait { request: Request, blockers: Set<Blocker> }
+data Wait { request: Request, clashes_by_holder: Map<Text, Clash> }
 
 data Transaction { steps: List<Step> = [], collections: Set<Text> = Set(), wait: Wait? = none }
 
@@ -151,18 +151,19 @@ fn Engine.run(edit self, name: Str, take step: Step, access: Access) {
 }
 
 fn Engine.wait(edit self, name: Str, take step: Step, blockers: [Blocker]) {
-  var reported = Set<Blocker>()
+  var reported = Map<Text, Clash>()
   if @transactions[name].wait.take() is some(earlier) {
-    reported = earlier.blockers
+    reported = earlier.clashes_by_holder
   } else {
     @waiters.get_or_insert(step.request.collection, []).push(name)
   }
 
-  @transactions[name].wait = Wait { request: step.request, blockers: Set.of(blockers) }
-  reasons = blockers.filter(blocker => not reported.has(blocker)).map(blocker => @explain(blocker))
-  if reasons.is_empty() { return }
+  clashes_by_holder = Map.of(blockers, blocker => (copy blocker.holder, blocker.clash))
+  @transactions[name].wait = Wait { request: step.request, clashes_by_holder }
+  unreported = blockers.filter(blocker => reported.get(blocker.holder) != blocker.clash)
+  if unreported.is_empty() { return }
 
-  @events.push(:waiting(name, step, reasons))
+  @events.push(:waiting(name, step, unreported.map(blocker => @explain(blocker))))
   @suspects.push_back(name)
 }
 
@@ -224,5 +225,5 @@ fn Engine.retry_waiters(edit self, collection: Str) {
 fn Engine.waits_for(self, name: Str) -> List<Text> {
   transaction = @transactions.get(name) else return []
   wait = transaction.wait else return []
-  wait.blockers.map(blocker => copy blocker.holder)
+  wait.clashes_by_holder.keys()
 }

@@ -13,8 +13,8 @@ pub fn Share.after(self, mode: Mode) -> Share {
     :inserted | :added | :pushed => Share { added: @added + 1, known: @known + 1 }
     :deleted | :removed | :took => Share { added: @added - 1, known: max(@known - 1, 0) }
     :saw_present | :saw_first => Share { added: @added, known: max(@known, 1) }
-    // These clash with every change to the item, however many copies there are.
-    :saw_absent | :saw_count | :saw_size => self
+    // What these clash with never depends on the number of copies.
+    :saw_absent | :saw_count | :saw_size | :saw_empty => self
   }
 }
 

@@ -28,7 +28,7 @@ pub fn clash_is_exact(start: Collection, earlier: Operation, later: Operation) -
   asked = access_of(start.kind, later, later_answer)
   verdict = clash(held.mode, asked.mode, held.item == asked.item)
   prove if verdict is none { commute }
-  prove if verdict is some(:size | :presence | :copies | :front) { not commute }
+  prove if verdict is some(:size | :presence | :copies | :front | :emptiness) { not commute }
   prove if verdict is some(:order) { not commute }
   prove if verdict is some(:added_copy) { commute == start.has(asked.item) }
   prove if verdict is some(:seen_copy) { commute == in_order.has(asked.item) }
@@ -36,7 +36,7 @@ pub fn clash_is_exact(start: Collection, earlier: Operation, later: Operation) -
   proof_only(
     commute == match verdict {
       none => true
-      some(:size | :presence | :copies | :order | :front) => false
+      some(:size | :presence | :copies | :order | :front | :emptiness) => false
       some(:added_copy) => start.has(asked.item)
       some(:seen_copy) => in_order.has(asked.item)
       some(:seen_front) => in_order.order.first() == asked.item

@@ -9,8 +9,13 @@ pub data Blocker { holder: Text, step: Size, clash: Clash }
 
 data Lock { mode: Mode, step: Size }
 
-// What one transaction holds on one item: its first lock in each mode, and its share of the copies.
-data Stake { holder: Text, locks: List<Lock> = [], share: Share = Share {} }
+// What one transaction holds on one item.
+data Stake {
+  holder: Text,
+  locks: List<Lock> = [],  // its latest in each mode, oldest first
+  share: Share = Share {},
+  witness: Lock? = none,  // the operation since which it has known of a copy
+}
 
 data Sample { item: Text, step: Size }
 
@@ -42,10 +47,12 @@ pub fn Locks.acquire(edit self, holder: Str, access: Access, step: Size) {
 
 fn Stake.add(edit self, lock: Lock) {
   @share = @share.after(lock.mode)
+  @witness = if @share.known == 0 { none } else { @witness else lock }
 
   // Once the holder has taken the item that it saw first, it doesn't matter what comes next.
   if lock.mode is :took { @locks.retain(held => held.mode is not :saw_first) }
-  if @locks.all(held => held.mode != lock.mode) { @locks.push(lock) }
+  @locks.retain(held => held.mode != lock.mode)
+  @locks.push(lock)
 }
 
 pub fn Locks.release(edit self, holder: Str) {
@@ -59,10 +66,16 @@ pub fn Locks.release(edit self, holder: Str) {
   for _, edit holders in @samples { holders.swap_remove(holder) }
 }
 
-// Returns one blocker for each transaction that `asker` has to wait for. `target` is the collection
-// as it is before the access.
+// Returns one blocker for each transaction that `asker` has to wait for, and prefers one on the
+// same item. `target` is the collection as it is before the access.
 pub fn Locks.blockers(self, asker: Str, access: Access, target: Collection) -> List<Blocker> {
-  var blockers = @on_same_item(asker, access, target) + @on_other_items(asker, access)
+  on_other_items = @on_other_items(asker, access)
+
+  // While the front of a queue is in doubt, the access may turn out to be of another item.
+  at_front = on_other_items.filter(blocker => blocker.clash is :front)
+  if not at_front.is_empty() { return at_front }
+
+  var blockers = @on_same_item(asker, access, target) + on_other_items
   blockers.sort_by(blocker => blocker.holder[..])
   blockers.dedup_by(blocker => blocker.holder[..])
   blockers
@@ -78,25 +91,31 @@ fn Locks.on_same_item(self, asker: Str, access: Access, target: Collection) -> L
   at_risk = stakes.sum(stake => stake.share.at_risk()) + share.at_risk() - share_before.at_risk()
   is_asker_short = not share.is_covered(copies, at_risk)
 
-  var blockers = List<Blocker>()
-  for stake in stakes {
-    is_holder_short = not stake.share.is_covered(copies, at_risk)
-    for lock in stake.locks {
+  stakes.filter_map(stake => {
+    if stake.holder == asker { return none }
+
+    if stake.witness is some(witness) and not stake.share.is_covered(copies, at_risk) {
+      found = clash(witness.mode, access.mode, is_same_item: true)
+        else panic("only a removal can leave another transaction short")
+      return Blocker { holder: stake.holder, step: witness.step, clash: found }
+    }
+
+    for lock in reverse stake.locks {
       found = clash(lock.mode, access.mode, is_same_item: true) else continue
       must_wait = match found {
-        :size | :presence | :copies | :order | :front => true
-        :added_copy => is_holder_short or (is_asker_short and stake.share.at_risk() > 0)
-        :seen_copy => is_holder_short
-        :seen_front => is_holder_short or target.order.get(1) != access.item
+        :size | :presence | :copies | :order | :front | :emptiness => true
+        :added_copy => is_asker_short and stake.share.at_risk() > 0
+        :seen_copy => false  // The holder is covered.
+        :seen_front => target.order.get(1) != access.item
       }
 
-      if must_wait and stake.holder != asker {
-        blockers.push(Blocker { holder: stake.holder, step: lock.step, clash: found })
+      if must_wait {
+        return Blocker { holder: stake.holder, step: lock.step, clash: found }
       }
     }
-  }
 
-  blockers
+    none
+  })
 }
 
 fn Locks.on_other_items(self, asker: Str, access: Access) -> List<Blocker> {

@@ -69,3 +69,23 @@ test "a clash with another item is found behind repeats of the same one" {
   locks = locked([("ann", :pushed, "x"), ("ann", :pushed, "x"), ("ann", :pushed, "y")])
   expect locks.waits(:pushed, "x", holding(:queue, ["x", "x", "y"])) == "ann 2 order"
 }
+
+test "the operation that's blamed is the latest, since it may have outdated an earlier one" {
+  locks = locked([("ann", :saw_absent, "x"), ("ann", :inserted, "x")])
+  expect locks.waits(:deleted, "x", holding(:set, ["x"])) == "ann 1 presence"
+}
+
+test "a holder that would be left short blames the operation that needs the copy" {
+  locks = locked([("ann", :saw_present, "x"), ("ann", :added, "x")])
+  expect locks.waits(:removed, "x", holding(:bag, ["x", "x"])) == "ann 0 seen_copy"
+}
+
+test "a holder that only removed a copy doesn't hold up another remove" {
+  locks = locked([("ann", :removed, "x"), ("bob", :added, "x")])
+  expect locks.waits(:removed, "x", holding(:bag, ["x"])) == "bob 1 added_copy"
+}
+
+test "a take waits only for the front of the queue until it knows which item it gets" {
+  locks = locked([("ann", :took, "x"), ("ann", :pushed, "y"), ("bob", :pushed, "y")])
+  expect locks.waits(:took, "y", holding(:queue, ["y", "y"])) == "ann 0 front"
+}

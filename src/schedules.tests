@@ -1,0 +1,210 @@
+// Interleaves transactions on the engine, and checks the rules in NOTES.md against the model after
+// every move.
+import random
+import ./database { Database }
+import ./engine { Engine, Reason, Request, Step }
+import ./model { Model }
+import ./operation { Kind, Operation, Verb, supports }
+
+type Move = perform(Kind, Operation) | commit | abort
+
+data Waiter { request: Request, reasons: List<Reason> = [] }
+
+// The engine, and what its events have said so far.
+data Referee {
+  engine: Engine,
+  committed: Model,
+  steps: Map<Text, List<Step>> = Map(),  // of each unfinished transaction
+  waiters: Map<Text, Waiter> = Map(),
+  move_count: Int = 0,
+}
+
+fn Referee.new(kinds: [Kind], items: [Str]) -> Referee {
+  var engine = Engine(Database())
+  for kind in kinds { engine.create(kind.name, kind) }
+  var referee = Referee { committed: Model.of(engine.database), engine }
+  for kind in kinds {
+    for item in items {
+      referee.play("setup", :perform(kind, Operation { verb: :add, item }))
+    }
+  }
+
+  referee.play("setup", :commit)
+  referee
+}
+
+// A waiting transaction can only abort, so its other moves are dropped.
+fn Referee.play(edit self, name: Str, move: Move) {
+  if @waiters.has(name) and move is not :abort { return }
+  if not @steps.has(name) {
+    @engine.begin(name)
+    @steps[name] = []
+  }
+
+  @move_count += 1
+  match move {
+    :perform(kind, operation) =>
+      @engine.perform(name, Request { line: @move_count, collection: kind.name, operation })
+    :commit => @engine.commit(name)
+    :abort => @engine.abort(name)
+  }
+
+  @follow_events()
+  @check_every_commit_order(@committed, @steps.keys())
+  for waiting, waiter in @waiters {
+    expect waiter.reasons.any(
+      reason => @must_wait(waiting, waiter.request, reason.holder, _ => true)
+    )
+  }
+}
+
+fn Referee.follow_events(edit self) {
+  for event in @engine.take_events() {
+    match event {
+      :answered(name, step) => {
+        @waiters.swap_remove(name)
+        @steps[name].push(step)
+      }
+      :waiting(name, step, reasons) => {
+        for reason in reasons { @check_reason(name, step.request, reason) }
+        @waiters.get_or_insert(name, Waiter { request: step.request }).reasons.extend(reasons)
+      }
+      :committed(name) => {
+        @committed = @committed.after(@steps[name])
+        @steps.swap_remove(name)
+      }
+      :aborted(name, cause, _) => {
+        if cause is :deadlock(cycle) { @check_cycle(name, cycle) }
+        @waiters.swap_remove(name)
+        @steps.swap_remove(name)
+      }
+    }
+  }
+}
+
+// Whichever transactions go on to commit, in whatever order, their answers are right. And the
+// engine holds just their changes, so an undo has left nothing behind and taken nothing else away.
+fn Referee.check_every_commit_order(self, state: Model, remaining: [Text]) {
+  if remaining.is_empty() { expect state == Model.of(@engine.database) }
+  for next in remaining {
+    @check_every_commit_order(state.after(@steps[next]), remaining.filter(name => name != next))
+  }
+}
+
+fn Referee.check_reason(self, name: Str, request: Request, reason: Reason) {
+  blamed = reason.step.request
+  expect reason.holder != name and @steps[reason.holder].has(reason.step)
+  expect @must_wait(
+    name,
+    request,
+    reason.holder,
+    held => held.collection == blamed.collection and held.operation == blamed.operation,
+  )
+}
+
+fn Referee.check_cycle(self, victim: Str, cycle: [Text]) {
+  expect cycle.size > 2 and cycle.first() == victim and cycle.last() == victim
+  for at in 1..cycle.size {
+    expect @waiters[cycle[at - 1]].reasons.any(reason => reason.holder == cycle[at])
+  }
+}
+
+// True if the request fails to commute with one of the holder's blamed operations, after some of
+// the other transactions have committed.
+fn Referee.must_wait(
+  self,
+  name: Str,
+  request: Request,
+  holder: Str,
+  is_blamed: fn(Request) -> Bool,
+) -> Bool {
+  held = @steps.get(holder) else return false
+  var outcomes: List<Model> = [@committed.after(@steps[name])]
+  for other, steps in @steps {
+    if other != name and other != holder {
+      outcomes.append(outcomes.map(state => state.after(steps)))
+    }
+  }
+
+  for at, step in held {
+    if is_blamed(step.request)
+        and outcomes.any(state => not state.after(held[..at]).commute(step.request, request)) {
+      return true
+    }
+  }
+
+  false
+}
+
+// Nobody waits forever: as long as any transactions are left, one of them can commit.
+fn Referee.finish(edit self) {
+  while not @steps.is_empty() {
+    names = @steps.keys()
+    ready = names.first_where(name => not @waiters.has(name)) else panic("all are waiting")
+    @play(ready, :commit)
+  }
+}
+
+fn operations_on(kind: Kind) -> List<Operation> {
+  var operations = List<Operation>()
+  for verb in Verb.all.filter(verb => supports(kind, verb)) {
+    // The empty item is also the one that operations without an item are filed under.
+    operations.push(Operation { verb })
+    if verb.takes_item { operations.push(Operation { verb, item: "x" }) }
+  }
+
+  operations
+}
+
+test "every three operations by two transactions" {
+  kind = each(Kind.all)
+  start = Referee([kind], ["x", "x", "", "x"][each(0..=4)..])
+  for names in [["ann", "ann", "bob"], ["ann", "bob", "ann"], ["ann", "bob", "bob"]] {
+    explore(start, kind, names)
+  }
+}
+
+fn explore(referee: Referee, kind: Kind, names: [Str]) {
+  if names.is_empty() {
+    for loser in ["ann", "bob"] {
+      var ending = copy referee
+      ending.play(loser, :abort)
+      ending.finish()
+    }
+
+    return
+  }
+
+  for operation in operations_on(kind) {
+    var next = copy referee
+    next.play(names[0], :perform(kind, operation))
+    explore(next, kind, names[1..])
+  }
+}
+
+// Each schedule keeps to a few operations, since a mix of them all would mostly wait.
+fn play_random_schedule(seed: Int) {
+  var rng = random.new(seed)
+  items = List.filled_by(rng.below(4), _ => if rng.below(4) == 0 { "" } else { "x" })
+  var referee = Referee(Kind.all, items.map(item => item[..]))
+
+  kinds = List.filled_by(1 + rng.below(2), _ => Kind.all[rng.below(3)])
+  var moves: List<Move> = [:commit, :abort]
+  for _ in 0..2 + rng.below(6) {
+    kind = kinds[rng.below(kinds.size)]
+    operations = operations_on(kind)
+    moves.grow_by(2, :perform(kind, operations[rng.below(operations.size)]))
+  }
+
+  moves.push(:perform(kinds[0], Operation { verb: :add, item: "x" }))
+  for _ in 0..40 {
+    referee.play("t{rng.below(4)}", moves[rng.below(moves.size)])
+  }
+
+  referee.finish()
+}
+
+test "random schedules of four transactions" {
+  batch = each(0..50)
+  for seed in batch * 100..(batch + 1) * 100 { play_random_schedule(seed) }
+}
