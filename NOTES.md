@@ -19,3 +19,6 @@
    transaction that didn't commit.
 5. Transactions never wait for each other forever.
 6. A damaged store is reported, and never read as if it held something else.
+
+## Other rules
+- Names and items are UTF-8 with no NUL, as a shell's words are, and are compared byte for byte.
