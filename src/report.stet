@@ -1,0 +1,93 @@
+// The words in which the engine's events are printed.
+import ./change { Action, Change }
+import ./conflict { Clash }
+import ./engine { AbortCause, Event, Request }
+import ./operation { Answer, Operation }
+import ./script { Command, quote }
+
+pub fn add_event(edit output: Text, event: Event) {
+  match event {
+    :answered(name, step) => {
+      output.add("{quote(name)}: {request_text(step.request)} -> {answer_text(step.answer)}\n")
+    }
+    :waiting(name, step, reasons) => {
+      output.add("{quote(name)}: {request_text(step.request)} waits")
+      output.add(" (it would answer {answer_text(step.answer)})\n")
+      for reason in reasons {
+        held = reason.step
+        output.add("  for {quote(reason.holder)}: {request_text(held.request)}")
+        output.add(" -> {answer_text(held.answer)} (line {held.request.line}),")
+        output.add(" as {clash_text(reason.clash)}\n")
+      }
+    }
+    :committed(name) => output.add("{quote(name)}: committed\n")
+    :aborted(name, cause, undone) => {
+      output.add("{quote(name)}: {abort_text(cause)}\n")
+      for undo in undone {
+        output.add("  undo: {change_text(undo.collection, undo.inverse)}\n")
+      }
+    }
+  }
+}
+
+table clash_text(clash: Clash) -> Str {
+  :size       => "the order decides what size is seen"
+  :presence   => "the order decides whether the item is found"
+  :copies     => "the order decides how many copies are counted"
+  :order      => "the order decides which item is queued first"
+  :front      => "the order decides which item is at the front"
+  :emptiness  => "the order decides whether the queue is found empty"
+  :added_copy => "there may be no other copy"
+  :seen_copy  => "this may be the last copy"
+  :seen_front => "another item may come to the front"
+}
+
+fn abort_text(cause: AbortCause) -> Text {
+  match cause {
+    :requested => "aborted"
+    :left_unfinished => "aborted, as the script ended"
+    :deadlock(cycle) =>
+      "aborted to end a deadlock ({cycle.map(name => quote(name)).join(" waits for ")})"
+  }
+}
+
+fn answer_text(answer: Answer) -> Text {
+  match answer {
+    :ok => "ok"
+    :yes => "yes"
+    :no => "no"
+    :number(number) => "{number}"
+    :item(item) => "item {quote(item)}"
+    :empty => "empty"
+  }
+}
+
+fn request_text(request: Request) -> Text { operation_text(request.collection, request.operation) }
+
+fn operation_text(collection: Str, operation: Operation) -> Text {
+  var text = "{operation.verb.word} {quote(collection)}"
+  if operation.verb.takes_item { text.add(" {quote(operation.item)}") }
+  text
+}
+
+pub fn command_text(command: Command) -> Text {
+  match command {
+    :begin => "begin"
+    :perform(collection, operation) => operation_text(collection, operation)
+    :commit => "commit"
+    :abort => "abort"
+  }
+}
+
+table action_word(action: Action) -> Str {
+  :add        => "add"
+  :remove     => "remove"
+  :push_back  => "push-back"
+  :pop_back   => "pop-back"
+  :push_front => "push-front"
+  :pop_front  => "pop-front"
+}
+
+fn change_text(collection: Str, change: Change) -> Text {
+  "{action_word(change.action)} {quote(collection)} {quote(change.item)}"
+}

@@ -1,0 +1,116 @@
+// Feeds a script to the engine. Each name in a script acts as a client of its own: while it waits,
+// its later lines are held back, and everyone else's go ahead.
+import ./database { Database, Record }
+import ./engine { Engine, Request }
+import ./operation { Kind, supports }
+import ./report
+import ./script { Command, ScriptError, Statement, quote }
+
+data Line { number: Int, command: Command }
+
+pub type Session {
+  pub readonly engine: Engine,
+  // True once a transaction has been aborted without asking to be.
+  pub readonly has_forced_abort: Bool = false,
+  // The names that are between a begin and an end as the script is written. That doesn't depend on
+  // who waits, so a mistake is found as soon as its line is read.
+  begun: Set<Text> = Set(),
+  backlogs: Map<Text, Deque<Line>> = Map(),
+  ready: Deque<Text> = Deque(),  // clients that may be able to go on with their backlogs
+  output: Text = "",
+}
+
+pub fn Session.new(take database: Database) -> Session { Session { engine: Engine(database) } }
+
+pub fn Session.take_records(edit self) -> List<Record> { @engine.take_records() }
+pub fn Session.take_output(edit self) -> Text { replace(edit @output, "") }
+
+// Fails with a ScriptError, and does nothing, if the statement makes no sense here.
+pub fn Session.execute(edit self, line_number: Int, take statement: Statement) {
+  match take statement {
+    :create(collection, kind) => @create(collection, kind)
+    :in_transaction(name, command) => {
+      @admit(name, command)
+      @backlogs.get_or_insert(name, Deque()).push_back(Line { number: line_number, command })
+      @ready.push_back(name)
+      while @ready.pop_front() is some(client) { @work_off_backlog(client) }
+    }
+  }
+}
+
+// Ends the script, which aborts whatever it left unfinished.
+pub fn Session.finish(edit self) {
+  @engine.abort_all()
+  @report_events()
+  for name, backlog in replace(edit @backlogs, Map()) {
+    for line in backlog { @skip(name, line.command) }
+  }
+}
+
+fn Session.create(edit self, collection: Str, kind: Kind) {
+  match @engine.database.collections.get(collection)?.kind {
+    none => {
+      @engine.create(collection, kind)
+      @output.add("created {kind.name} {quote(collection)}\n")
+    }
+    some(existing) if existing == kind => @output.add("{kind.name} {quote(collection)} exists\n")
+    some(existing) => fail ScriptError { message: "{quote(collection)} is a {existing.name}" }
+  }
+}
+
+fn Session.admit(edit self, name: Str, command: Command) {
+  if command is not :begin and not @begun.has(name) {
+    fail ScriptError { message: "{quote(name)} hasn't begun" }
+  }
+
+  match command {
+    :begin => if not @begun.add(name) {
+      fail ScriptError { message: "{quote(name)} has already begun" }
+    }
+    :commit | :abort => @begun.swap_remove(name)
+    :perform(collection, operation) => {
+      kind = @engine.database.collections.get(collection)?.kind
+        else fail ScriptError { message: "there's no collection {quote(collection)}" }
+      if not supports(kind, operation.verb) {
+        fail ScriptError { message: "a {kind.name} has no {operation.verb.word}" }
+      }
+    }
+  }
+}
+
+fn Session.work_off_backlog(edit self, name: Str) {
+  while not @engine.is_waiting(name) {
+    edit backlog = @backlogs.get(name) else return
+    line = backlog.pop_front() else panic("an empty backlog was kept")
+    if backlog.is_empty() { @backlogs.swap_remove(name) }
+
+    @run(name, line)
+    @report_events()
+  }
+}
+
+fn Session.run(edit self, name: Str, line: Line) {
+  match line.command {
+    :begin => @engine.begin(name)
+    // The rest of a deadlock's victim mustn't run, or half of a transaction could commit.
+    _ if not @engine.is_unfinished(name) => @skip(name, line.command)
+    :perform(collection, operation) =>
+      @engine.perform(name, Request { line: line.number, collection, operation })
+    :commit => @engine.commit(name)
+    :abort => @engine.abort(name)
+  }
+}
+
+fn Session.skip(edit self, name: Str, command: Command) {
+  @output.add("{quote(name)}: {report.command_text(command)} skipped\n")
+}
+
+fn Session.report_events(edit self) {
+  for event in @engine.take_events() {
+    report.add_event(edit @output, event)
+    if event is :aborted(_, :deadlock(_) | :left_unfinished, _) { @has_forced_abort = true }
+    if event is :answered(name, _) | :aborted(name, _, _) and @backlogs.has(name) {
+      @ready.push_back(name)
+    }
+  }
+}

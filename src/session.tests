@@ -1,0 +1,104 @@
+fn transcript(text: Str) -> Text {
+  var session = Session(Database())
+  for index, line in text.lines() {
+    if script.parse(line) is some(statement) { session.execute(index + 1, statement) }
+  }
+
+  session.finish()
+  session.take_output().trim_end()
+}
+
+test "a wait is explained, and holds back only the waiter's lines" {
+  text = """
+    create set tags
+    ann: begin
+    bob: begin
+    ann: add tags red
+    bob: add tags blue
+    bob: size tags
+    bob: commit
+    bob: begin
+    bob: contains tags blue
+    bob: commit
+    ann: add tags 'dark red'
+    ann: abort
+    """
+  expect transcript(text) == """
+    created set tags
+    ann: add tags red -> yes
+    bob: add tags blue -> yes
+    bob: size tags waits (it would answer 2)
+      for ann: add tags red -> yes (line 4), as the order decides what size is seen
+    ann: add tags 'dark red' -> yes
+    ann: aborted
+      undo: remove tags 'dark red'
+      undo: remove tags red
+    bob: size tags -> 1
+    bob: committed
+    bob: contains tags blue -> yes
+    bob: committed
+    """
+}
+
+test "a deadlock's victim is skipped to its end, and can then begin again" {
+  text = """
+    create queue jobs
+    ann: begin
+    bob: begin
+    ann: first jobs
+    bob: first jobs
+    ann: add jobs a
+    ann: commit
+    bob: add jobs b
+    bob: add jobs c
+    bob: commit
+    bob: begin
+    bob: take-first jobs
+    bob: commit
+    """
+  expect transcript(text) == """
+    created queue jobs
+    ann: first jobs -> empty
+    bob: first jobs -> empty
+    ann: add jobs a waits (it would answer ok)
+      for bob: first jobs -> empty (line 5), as the order decides whether the queue is found empty
+    bob: add jobs b waits (it would answer ok)
+      for ann: first jobs -> empty (line 4), as the order decides whether the queue is found empty
+    bob: aborted to end a deadlock (bob waits for ann waits for bob)
+    ann: add jobs a -> ok
+    ann: committed
+    bob: add jobs c skipped
+    bob: commit skipped
+    bob: take-first jobs -> item a
+    bob: committed
+    """
+}
+
+test "the end of a script aborts all that's unfinished, and commits nothing" {
+  text = "create bag b\nann: begin\nann: add b x\nbob: begin\nbob: remove b x\nbob: commit"
+  expect transcript(text) == """
+    created bag b
+    ann: add b x -> ok
+    bob: remove b x waits (it would answer yes)
+      for ann: add b x -> ok (line 3), as there may be no other copy
+    ann: aborted, as the script ended
+      undo: remove b x
+    bob: aborted, as the script ended
+    bob: commit skipped
+    """
+}
+
+fn complaint(text: Str) -> Text {
+  transcript("create set s\ncreate queue q\n{text}") catch e { e.message }
+}
+
+test "a statement that makes no sense is refused" {
+  expect complaint("create set s").ends_with("set s exists")
+  expect complaint("create bag s") == "s is a set"
+  expect complaint("ann: size s") == "ann hasn't begun"
+  expect complaint("ann: begin\nann: abort\nann: commit") == "ann hasn't begun"
+  expect complaint("ann: begin\nann: begin") == "ann has already begun"
+  expect complaint("ann: begin\nann: size t") == "there's no collection t"
+  expect complaint("ann: begin\nann: take-first s") == "a set has no take-first"
+  expect complaint("ann: begin\nann: remove q x") == "a queue has no remove"
+}
