@@ -28,6 +28,23 @@ pub fn Collection.new(kind: Kind) -> Collection {
 
 pub fn Collection.has(self, item: Str) -> Bool { @tally.count(item) > 0 }
 
+pub data Run { item: Text, copies: Size }
+
+// Returns the contents: a queue's from front to back, and the others' in no particular order.
+pub fn Collection.runs(self) -> List<Run> {
+  if @kind is not :queue {
+    return @tally.counts.map((item, copies) => Run { item, copies })
+  }
+
+  var runs = List<Run>()
+  for item in @order {
+    if runs.last()?.item != item { runs.push(Run { item, copies: 0 }) }
+    runs[runs.size - 1].copies += 1
+  }
+
+  runs
+}
+
 fn yes_if(is_so: Bool) -> Answer {
   if is_so { :yes } else { :no }
 }

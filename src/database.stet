@@ -1,7 +1,7 @@
 // The collections, and the inverses that would undo each unfinished transaction. Every change
 // arrives as a Record, so replaying a log goes through the same code as running a transaction.
 import ./change { Change }
-import ./collection { Collection }
+import ./collection { Collection, Run }
 import ./operation { Kind }
 
 pub data Undo { collection: Text, inverse: Change }
@@ -11,6 +11,9 @@ pub type Record =
   | changed(transaction: Text, collection: Text, change: Change, inverse: Change)
   | committed(transaction: Text)
   | aborted(transaction: Text)
+  // A checkpoint has these two in place of the changes that led to it.
+  | holds(collection: Text, runs: List<Run>)
+  | unfinished(transaction: Text, undos: List<Undo>)
 
 // A record that can't follow the ones before it. Only a damaged log has one.
 pub data Inconsistent {}
@@ -37,6 +40,12 @@ pub fn Database.apply(edit self, record: Record) {
     :aborted(transaction) => for undo in reverse @finish(transaction) {
       @change(undo.collection, undo.inverse)
     }
+    :holds(name, runs) => for run in runs {
+      is_queue = @collections.get(name)?.kind == :queue
+      change = Change { action: if is_queue { :push_back } else { :add }, item: run.item }
+      for _ in 0..run.copies { @change(name, change) }
+    }
+    :unfinished(transaction, undos) => @unfinished[transaction] = undos
   }
 }
 
@@ -55,4 +64,31 @@ fn Database.finish(edit self, transaction: Str) -> List<Undo> {
 pub fn Database.undo_plan(self, transaction: Str) -> List<Undo> {
   undos = @unfinished.get(transaction) else return []
   undos.reversed()
+}
+
+// Returns records that rebuild the database. Unfinished changes are included, with their inverses,
+// so a checkpoint never has to wait for a transaction.
+pub fn Database.checkpoint(self) -> List<Record> {
+  var records = List<Record>()
+  for name, collection in @collections {
+    records.push(:created(name, collection.kind))
+    records.push(:holds(name, collection.runs()))
+  }
+
+  for transaction, undos in @unfinished { records.push(:unfinished(transaction, undos)) }
+  records
+}
+
+pub data Rollback { transaction: Text, undone: List<Undo> }
+
+// Aborts the transactions that a crash left unfinished. Any order will do, since the locks only let
+// changes overlap if they commute.
+pub fn Database.recover(edit self) -> List<Rollback> {
+  var rollbacks = List<Rollback>()
+  for transaction in @unfinished.keys().sorted() {
+    rollbacks.push(Rollback { transaction, undone: @undo_plan(transaction) })
+    @apply(:aborted(transaction))
+  }
+
+  rollbacks
 }

@@ -16,6 +16,7 @@ data Referee {
   committed: Model,
   steps: Map<Text, List<Step>> = Map(),  // of each unfinished transaction
   waiters: Map<Text, Waiter> = Map(),
+  replayed: Database = Database(),  // from the records alone
   move_count: Int = 0,
 }
 
@@ -50,6 +51,7 @@ fn Referee.play(edit self, name: Str, move: Move) {
   }
 
   @follow_events()
+  @check_recovery()
   @check_every_commit_order(@committed, @steps.keys())
   for waiting, waiter in @waiters {
     expect waiter.reasons.any(
@@ -89,6 +91,19 @@ fn Referee.check_every_commit_order(self, state: Model, remaining: [Text]) {
   for next in remaining {
     @check_every_commit_order(state.after(@steps[next]), remaining.filter(name => name != next))
   }
+}
+
+// A crash at this point would leave just what has committed, with or without a recent checkpoint.
+fn Referee.check_recovery(edit self) {
+  for record in @engine.take_records() { @replayed.apply(record) }
+  if @move_count % 7 == 0 {
+    @replayed = Database()
+    for record in @engine.database.checkpoint() { @replayed.apply(record) }
+  }
+
+  var recovered = copy @replayed
+  _ = recovered.recover()
+  expect Model.of(recovered) == @committed
 }
 
 fn Referee.check_reason(self, name: Str, request: Request, reason: Reason) {
