@@ -1,0 +1,45 @@
+const salt = "12345678"
+const records: List<Record> = [:created("a", :set), :committed("ann"), :aborted("bob")]
+
+// Returns a log with one frame for each of the first records.
+fn log_of(frame_count: Int) -> List<u8> {
+  var log = encode_start(salt, [records[0]])
+  for record in records[1..frame_count] { log.append(encode_frame(salt, log.size, [record])) }
+  log
+}
+
+test "a log that's cut short keeps its whole frames, unless the checkpoint is cut" {
+  size = each(0..=log_of(3).size)
+  log = log_of(3)
+  whole = [1, 2, 3].count(frame_count => log_of(frame_count).size <= size)
+  if whole == 0 {
+    expect decode(log[..size]) fails
+  } else {
+    contents = decode(log[..size])
+    expect contents.records == records[..whole]
+    expect contents.torn_size == size - log_of(whole).size
+    expect contents.checkpoint_end == log_of(1).size
+  }
+}
+
+test "a changed byte is damage, or in the last frame a torn write" {
+  var log = log_of(3)
+  at = each(0..log.size)
+  log[at] ^= each(1, 0x80)
+  if at < log_of(2).size {
+    expect decode(log) fails
+  } else {
+    expect decode(log).records == records[..2] and decode(log).torn_size > 0
+  }
+}
+
+test "a frame from another log or another place isn't read" {
+  start = log_of(1)
+  stale = each(encode_frame("87654321", start.size, records), encode_frame(salt, 0, records))
+  expect decode(start + stale).records == records[..1]
+}
+
+test "any records read back" (first: List<Record>, second: List<Record>) {
+  start = encode_start(salt, first)
+  expect decode(start + encode_frame(salt, start.size, second)).records == first + second
+}
