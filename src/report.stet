@@ -1,9 +1,11 @@
-// The words in which the engine's events are printed.
+// The words in which events and stores are printed.
 import ./change { Action, Change }
 import ./conflict { Clash }
+import ./database { Undo }
 import ./engine { AbortCause, Event, Request }
 import ./operation { Answer, Operation }
 import ./script { Command, quote }
+import ./store { Recovery }
 
 pub fn add_event(edit output: Text, event: Event) {
   match event {
@@ -23,9 +25,7 @@ pub fn add_event(edit output: Text, event: Event) {
     :committed(name) => output.add("{quote(name)}: committed\n")
     :aborted(name, cause, undone) => {
       output.add("{quote(name)}: {abort_text(cause)}\n")
-      for undo in undone {
-        output.add("  undo: {change_text(undo.collection, undo.inverse)}\n")
-      }
+      for undo in undone { output.add("{undo_line(undo)}\n") }
     }
   }
 }
@@ -90,4 +90,22 @@ table action_word(action: Action) -> Str {
 
 fn change_text(collection: Str, change: Change) -> Text {
   "{action_word(change.action)} {quote(collection)} {quote(change.item)}"
+}
+
+fn undo_line(undo: Undo) -> Text { "  undo: {change_text(undo.collection, undo.inverse)}" }
+
+pub fn recovery_lines(recovery: Recovery) -> List<Text> {
+  var lines = List<Text>()
+  if recovery.torn_size > 0 {
+    lines.push(
+      "recovery: dropped an unfinished write of {recovery.torn_size.with_noun("byte", "bytes")}"
+    )
+  }
+
+  for rollback in recovery.rollbacks {
+    lines.push("recovery: aborted {quote(rollback.transaction)}")
+    lines.append(rollback.undone.map(undo_line))
+  }
+
+  lines
 }

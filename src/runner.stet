@@ -1,0 +1,60 @@
+// Runs a script against a store on disk.
+import io
+import streams
+import system
+import ./report
+import ./script { ScriptError }
+import ./session { Session }
+import ./store { Store }
+
+pub type Ending = completed | forced_abort | mistake(line_number: Int, message: Text)
+
+pub fn run(folder: Path, take input: io.Reader) -> Ending {
+  (opened, recovery) = store.open(folder)
+  var disk = opened
+  for line in report.recovery_lines(recovery) { io.print_error(line) }
+
+  var session = Session(take recovery.database)
+  ending = feed(edit input, edit session, edit disk)
+  session.finish()
+  publish(edit session, edit disk)
+
+  // A log that's only a checkpoint has no end that could pass for torn, so all damage to it shows.
+  if disk.bytes_since_checkpoint() > 0 {
+    disk.checkpoint(session.engine.database) catch e {
+      io.print_error("commute: all is saved, but the log couldn't be compacted: {e}")
+    }
+  }
+
+  if ending is :completed and session.has_forced_abort { :forced_abort } else { ending }
+}
+
+fn feed(edit input: io.Reader, edit session: Session, edit disk: Store) -> Ending {
+  var lines = streams.LineReader.new(system.no_limit)
+  loop {
+    // All the lines that have arrived share one sync, and are answered before more are awaited.
+    has_line = lines.next(() => {
+      publish(edit session, edit disk)
+      input.next()
+    }) catch streams.LineTooLong(_) {
+      panic("lines have no limit")
+    }
+
+    if not has_line { return :completed }
+
+    {
+      if script.parse(lines.line()) is some(statement) { session.execute(lines.number, statement) }
+    } catch ScriptError { message } {
+      return :mistake(lines.number, message)
+    }
+  }
+}
+
+fn publish(edit session: Session, edit disk: Store) {
+  // Nobody is told of a commit until it's on disk.
+  claim before io.write_stdout(_) { Store.append returned _ }
+
+  disk.append(session.take_records())
+  io.write_stdout(session.take_output())
+  if disk.is_checkpoint_due() { disk.checkpoint(session.engine.database) }
+}
