@@ -4,17 +4,22 @@ import io
 import system
 import ./database { Inconsistent }
 import ./log_format { Damage }
+import ./report
 import ./runner
 import ./store { InUse }
 
 // A store of sets, bags and queues, whose transactions overlap whenever their operations commute.
 type Command =
-  | run(Run)  // run a script, from standard input if none is named
+  | run(Run)       // run a script, from standard input if none is named
+  | show(Inspect)  // print what has been committed
+  | log(Inspect)   // print the log, with the inverse of each change
 
 data Run { store: cli.File, script: cli.FileOrDash? }
+data Inspect { store: cli.File }
 
 Command is cli.Cli
 Run is cli.Cli { store as "STORE", script as "SCRIPT" }
+Inspect is cli.Cli { store as "STORE" }
 
 table Exit     | code: u8 {
   success      | 0
@@ -38,8 +43,15 @@ fn run(options: Run) -> u8 {
 
 fn dispatch(command: Command) -> u8 {
   match command {
-    :run(options) => run(options)
+    :run(options) => return run(options)
+    :show(options) => {
+      recovery = store.recover(store.read_log(options.store.path()))
+      io.write_stdout(report.database_text(recovery.database))
+    }
+    :log(options) => io.write_stdout(report.log_text(store.read_log(options.store.path())))
   }
+
+  Exit.success.code
 }
 
 fn main() -> u8 {

@@ -68,3 +68,39 @@ test "a closed store with any byte changed or cut off is refused, and left alone
     }
   })
 }
+
+test "show sorts sets and bags, and keeps a queue's order" with scenarios {
+  with_store(() => {
+    var text = "create set s\ncreate bag b\nt: begin\n"
+    for item in ["z", "z", "'m n'"] {
+      text.add("t: add s {item}\nt: add b {item}\nt: add q {item}\n")
+    }
+
+    _ = run_script("{text}t: commit")
+    expect run_command("show db")
+      == CommandResult { stdout: "bag b: 'm n' z z\nqueue q: a z z 'm n'\nset s: 'm n' z\n" }
+    expect run_command("show elsewhere").exit_code == 3
+  })
+}
+
+test "after a kill, log has each change's inverse, and show leaves the change out" with scenarios {
+  with_store(() => {
+    process = start_command("run db")
+    process.type_text("ann: begin\nann: take-first q\n")
+    expect becomes_true(1s, () => process.stdout().contains("item a"))
+    process.signal(:kill)
+    _ = process.wait_for_exit(1s)
+    write_file("db/log", concat([read_file_bytes("db/log") else [], "torn"]))
+
+    expect run_command("show db") == CommandResult { stdout: "queue q: a\n" }
+    expect run_command("log db").stdout == """
+      created queue q
+      q holds: a
+      ann: pop-front q a
+        undo: push-front q a
+      (an unfinished write of 4 bytes)
+
+      """
+    expect run_script("").stderr.starts_with("recovery: dropped an unfinished write of 4 bytes\n")
+  })
+}

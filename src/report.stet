@@ -1,8 +1,10 @@
 // The words in which events and stores are printed.
 import ./change { Action, Change }
+import ./collection { Run }
 import ./conflict { Clash }
-import ./database { Undo }
+import ./database { Database, Record, Undo }
 import ./engine { AbortCause, Event, Request }
+import ./log_format { Contents }
 import ./operation { Answer, Operation }
 import ./script { Command, quote }
 import ./store { Recovery }
@@ -97,9 +99,7 @@ fn undo_line(undo: Undo) -> Text { "  undo: {change_text(undo.collection, undo.i
 pub fn recovery_lines(recovery: Recovery) -> List<Text> {
   var lines = List<Text>()
   if recovery.torn_size > 0 {
-    lines.push(
-      "recovery: dropped an unfinished write of {recovery.torn_size.with_noun("byte", "bytes")}"
-    )
+    lines.push("recovery: dropped {torn_text(recovery.torn_size)}")
   }
 
   for rollback in recovery.rollbacks {
@@ -108,4 +108,45 @@ pub fn recovery_lines(recovery: Recovery) -> List<Text> {
   }
 
   lines
+}
+
+// Returns a line for each collection, by name. A queue's items are in order, and others' are
+// sorted.
+pub fn database_text(database: Database) -> Text {
+  var text = ""
+  for name in database.collections.keys().sorted() {
+    collection = database.collections[name]
+    var runs = collection.runs()
+    if collection.kind is not :queue { runs.sort_by(run => run.item[..]) }
+    text.add("{collection.kind.name} {quote(name)}:{items_text(runs)}\n")
+  }
+
+  text
+}
+
+fn items_text(runs: [Run]) -> Text {
+  runs.map(run => " {quote(run.item)}".repeat(run.copies)).join("")
+}
+
+pub fn log_text(contents: Contents) -> Text {
+  var text = ""
+  for record in contents.records { text.add("{record_text(record)}\n") }
+  if contents.torn_size > 0 { text.add("({torn_text(contents.torn_size)})\n") }
+  text
+}
+
+fn torn_text(size: Int) -> Text { "an unfinished write of {size.with_noun("byte", "bytes")}" }
+
+fn record_text(record: Record) -> Text {
+  match record {
+    :created(collection, kind) => "created {kind.name} {quote(collection)}"
+    :holds(collection, runs) => "{quote(collection)} holds:{items_text(runs)}"
+    :changed(name, collection, change, inverse) => {
+      "{quote(name)}: {change_text(collection, change)}\n{undo_line(Undo { collection, inverse })}"
+    }
+    :committed(name) => "{quote(name)}: committed"
+    :aborted(name) => "{quote(name)}: aborted"
+    :unfinished(name, undos) =>
+      "{quote(name)}: unfinished\n{undos.reversed().map(undo_line).join("\n")}"
+  }
 }
