@@ -26,6 +26,7 @@ table Exit     | code: u8 {
   forced_abort | 1
   bad_input    | 2
   failure      | 3
+  crashed      | 4
 }
 
 fn complain(exit: Exit, message: Str) -> u8 {
@@ -37,6 +38,7 @@ fn run(options: Run) -> u8 {
   match runner.run(options.store.path(), input) {
     :completed => Exit.success.code
     :forced_abort => Exit.forced_abort.code
+    :crashed => Exit.crashed.code
     :mistake(line_number, message) => complain(:bad_input, "line {line_number}: {message}")
   }
 }

@@ -104,3 +104,17 @@ test "after a kill, log has each change's inverse, and show leaves the change ou
     expect run_script("").stderr.starts_with("recovery: dropped an unfinished write of 4 bytes\n")
   })
 }
+
+test "recovery undoes a change from before a checkpoint, around what committed since"
+    with scenarios {
+  with_store(() => {
+    result = run_script(
+      "ann: begin\nann: take-first q\ncheckpoint\nbob: begin\nbob: add q b\nbob: commit\ncrash\nann: commit"
+    )
+    expect result.exit_code == 4 and result.stdout.ends_with("bob: committed\n")
+    expect run_command("log db").stdout
+      .contains("q holds:\nann: unfinished\n  undo: push-front q a\n")
+    expect run_script("").stderr == "recovery: aborted ann\n  undo: push-front q a\n"
+    expect run_command("show db").stdout == "queue q: a b\n"
+  })
+}

@@ -7,7 +7,7 @@ import ./script { ScriptError }
 import ./session { Session }
 import ./store { Store }
 
-pub type Ending = completed | forced_abort | mistake(line_number: Int, message: Text)
+pub type Ending = completed | forced_abort | crashed | mistake(line_number: Int, message: Text)
 
 pub fn run(folder: Path, take input: io.Reader) -> Ending {
   (opened, recovery) = store.open(folder)
@@ -16,6 +16,11 @@ pub fn run(folder: Path, take input: io.Reader) -> Ending {
 
   var session = Session(take recovery.database)
   ending = feed(edit input, edit session, edit disk)
+  if ending is :crashed {
+    publish(edit session, edit disk)
+    return ending
+  }
+
   session.finish()
   publish(edit session, edit disk)
 
@@ -42,12 +47,32 @@ fn feed(edit input: io.Reader, edit session: Session, edit disk: Store) -> Endin
 
     if not has_line { return :completed }
 
-    {
-      if script.parse(lines.line()) is some(statement) { session.execute(lines.number, statement) }
-    } catch ScriptError { message } {
+    ending = execute(
+      lines.number,
+      lines.line(),
+      edit session,
+      edit disk,
+    ) catch ScriptError { message } {
       return :mistake(lines.number, message)
     }
+
+    if ending is some(early) { return early }
   }
+}
+
+// Returns none if the script goes on.
+fn execute(line_number: Int, line: [u8], edit session: Session, edit disk: Store) -> Ending? {
+  match try script.parse(line) {
+    :create(collection, kind) => session.create(collection, kind)
+    :in_transaction(name, command) => session.submit(line_number, name, command)
+    :checkpoint => {
+      publish(edit session, edit disk)
+      disk.checkpoint(session.engine.database)
+    }
+    :crash => return :crashed
+  }
+
+  none
 }
 
 fn publish(edit session: Session, edit disk: Store) {

@@ -7,6 +7,8 @@ pub type Command = begin | perform(collection: Text, operation: Operation) | com
 pub type Statement =
   | create(collection: Text, kind: Kind)
   | in_transaction(name: Text, command: Command)
+  | checkpoint
+  | crash
 
 pub data ScriptError { message: Text }
 
@@ -21,12 +23,14 @@ pub fn parse(line: [u8]) -> Statement? {
 
   match words {
     [] => none
+    ["checkpoint"] => :checkpoint
+    ["crash"] => :crash
     ["create", kind, name] if Kind.from_name(kind) is some(known) => :create(name, known)
     ["create", ..] => fail expected("create set|bag|queue COLLECTION")
     [label, _, ..] if label.strip_suffix(":") is some(name) and not name.is_empty() => {
       :in_transaction(name, parse_command(words[1], words[2..]))
     }
-    else => fail expected("create, or NAME: and a command")
+    else => fail expected("create, checkpoint, crash, or NAME: and a command")
   }
 }
 

@@ -4,7 +4,7 @@ import ./database { Database, Record }
 import ./engine { Engine, Request }
 import ./operation { Kind, supports }
 import ./report
-import ./script { Command, ScriptError, Statement, quote }
+import ./script { Command, ScriptError, quote }
 
 data Line { number: Int, command: Command }
 
@@ -25,17 +25,23 @@ pub fn Session.new(take database: Database) -> Session { Session { engine: Engin
 pub fn Session.take_records(edit self) -> List<Record> { @engine.take_records() }
 pub fn Session.take_output(edit self) -> Text { replace(edit @output, "") }
 
-// Fails with a ScriptError, and does nothing, if the statement makes no sense here.
-pub fn Session.execute(edit self, line_number: Int, take statement: Statement) {
-  match take statement {
-    :create(collection, kind) => @create(collection, kind)
-    :in_transaction(name, command) => {
-      @admit(name, command)
-      @backlogs.get_or_insert(name, Deque()).push_back(Line { number: line_number, command })
-      @ready.push_back(name)
-      while @ready.pop_front() is some(client) { @work_off_backlog(client) }
+pub fn Session.create(edit self, collection: Str, kind: Kind) {
+  match @engine.database.collections.get(collection)?.kind {
+    none => {
+      @engine.create(collection, kind)
+      @output.add("created {kind.name} {quote(collection)}\n")
     }
+    some(existing) if existing == kind => @output.add("{kind.name} {quote(collection)} exists\n")
+    some(existing) => fail ScriptError { message: "{quote(collection)} is a {existing.name}" }
   }
+}
+
+// Fails with a ScriptError, and does nothing, if the command makes no sense here.
+pub fn Session.submit(edit self, line_number: Int, name: Str, take command: Command) {
+  @admit(name, command)
+  @backlogs.get_or_insert(name, Deque()).push_back(Line { number: line_number, command })
+  @ready.push_back(name)
+  while @ready.pop_front() is some(client) { @work_off_backlog(client) }
 }
 
 // Ends the script, which aborts whatever it left unfinished.
@@ -44,17 +50,6 @@ pub fn Session.finish(edit self) {
   @report_events()
   for name, backlog in replace(edit @backlogs, Map()) {
     for line in backlog { @skip(name, line.command) }
-  }
-}
-
-fn Session.create(edit self, collection: Str, kind: Kind) {
-  match @engine.database.collections.get(collection)?.kind {
-    none => {
-      @engine.create(collection, kind)
-      @output.add("created {kind.name} {quote(collection)}\n")
-    }
-    some(existing) if existing == kind => @output.add("{kind.name} {quote(collection)} exists\n")
-    some(existing) => fail ScriptError { message: "{quote(collection)} is a {existing.name}" }
   }
 }
 

@@ -1,7 +1,11 @@
 fn transcript(text: Str) -> Text {
   var session = Session(Database())
   for index, line in text.lines() {
-    if script.parse(line) is some(statement) { session.execute(index + 1, statement) }
+    match script.parse(line) {
+      some(:create(collection, kind)) => session.create(collection, kind)
+      some(:in_transaction(name, command)) => session.submit(index + 1, name, command)
+      else => panic("not a line for a session")
+    }
   }
 
   session.finish()
