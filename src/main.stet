@@ -47,7 +47,8 @@ fn dispatch(command: Command) -> u8 {
   match command {
     :run(options) => return run(options)
     :show(options) => {
-      recovery = store.recover(store.read_log(options.store.path()))
+      recovery = store.read_committed(options.store.path())
+      for line in report.recovery_lines(recovery) { io.print_error(line) }
       io.write_stdout(report.database_text(recovery.database))
     }
     :log(options) => io.write_stdout(report.log_text(store.read_log(options.store.path())))

@@ -1,6 +1,7 @@
 // These tests run the real main on a simulated machine.
 import server/scenarios {
-  CommandResult, becomes_true, power_loss, read_file_bytes, run_command, start_command, write_file,
+  CommandResult, becomes_true, power_loss, read_file_bytes, run_command, check_concurrent,
+  start_command, wait, write_file,
 }
 
 // Runs a scene on a machine whose store, db, has the queue q, which holds a.
@@ -92,7 +93,6 @@ test "after a kill, log has each change's inverse, and show leaves the change ou
     _ = process.wait_for_exit(1s)
     write_file("db/log", concat([read_file_bytes("db/log") else [], "torn"]))
 
-    expect run_command("show db") == CommandResult { stdout: "queue q: a\n" }
     expect run_command("log db").stdout == """
       created queue q
       q holds: a
@@ -101,7 +101,14 @@ test "after a kill, log has each change's inverse, and show leaves the change ou
       (an unfinished write of 4 bytes)
 
       """
-    expect run_script("").stderr.starts_with("recovery: dropped an unfinished write of 4 bytes\n")
+
+    shown = run_command("show db")
+    expect shown.exit_code == 0 and shown.stdout == "queue q: a\n"
+    expect shown.stderr.lines() == [
+      "recovery: dropped an unfinished write of 4 bytes",
+      "recovery: aborted ann",
+      "  undo: push-front q a",
+    ]
   })
 }
 
@@ -116,5 +123,78 @@ test "recovery undoes a change from before a checkpoint, around what committed s
       .contains("q holds:\nann: unfinished\n  undo: push-front q a\n")
     expect run_script("").stderr == "recovery: aborted ann\n  undo: push-front q a\n"
     expect run_command("show db").stdout == "queue q: a b\n"
+  })
+}
+
+// Each piece is answered before the next is sent, so each is a write of its own. Ann overlaps the
+// other two and aborts.
+const pieces: List<Text> = [
+  "ann: begin\nann: add q b\nann: take-first q\n",
+  "bob: begin\nbob: add q b\nbob: commit\n",
+  "checkpoint\ncy: begin\ncy: add q c\n",
+  "ann: abort\ncy: take-first q\n",
+  "cy: commit\n",
+]
+
+// By the number of commits.
+const states: List<Text> = ["queue q: a\n", "queue q: a b\n", "queue q: b c\n"]
+
+test "whatever fails, each reported commit lasts, and nothing uncommitted does" with scenarios {
+  with_store(() => {
+    // With this left behind, the faults strike recovery too.
+    _ = run_script("old: begin\nold: take-first q\ncrash")
+
+    reported = simulate(() => {
+      process = start_command("run db")
+      for piece in pieces {
+        process.type_text(piece)
+        wait(1s)
+      }
+
+      process.close_input()
+      exit_code = process.wait_for_exit(1h)
+      commits = process.stdout().count(": committed")
+      expect exit_code is not none and (exit_code != 0 or commits == 2)
+      commits
+    })
+
+    recovered = run_command("show db").stdout
+    expect states[reported..].has(recovered)
+
+    // What the next run builds on has to be as durable as what it adds.
+    expect run_script("t: begin\nt: add q z\nt: commit\ncrash").exit_code == 4
+    power_loss()
+    expect run_command("show db").stdout == "{recovered.trim_end()} z\n"
+  })
+}
+
+test "a store whose creation was interrupted can still be used" with scenarios {
+  scenarios.run(main, autostart: false, () => {
+    _ = simulate(() => run_script("create set s"))
+    expect run_script("create set s").exit_code == 0
+    power_loss()
+    expect run_command("show db").stdout == "set s:\n"
+  })
+}
+
+test "two commands at once act as if one ran after the other" with scenarios {
+  second = each("run db", "show db")
+  with_store(
+    () => check_concurrent(
+      "run db",
+      second,
+      reads: ["show db"],
+      busy: ["in use"],
+      first_input: "t: begin\nt: take-first q\nt: add q b\nt: commit",
+      second_input: "t: begin\nt: take-first q\nt: add q c\nt: commit",
+    )
+  )
+}
+
+test "a transaction that a crash left in the checkpoint is undone only once" with scenarios {
+  with_store(() => {
+    _ = run_script("ann: begin\nann: take-first q\ncheckpoint\ncrash")
+    _ = run_script("bob: begin\nbob: take-first q\nbob: commit\ncrash")
+    expect run_command("show db") == CommandResult { stdout: "queue q:\n" }
   })
 }

@@ -28,11 +28,25 @@ pub fn read_log(folder: Path) -> Contents {
 }
 
 // Repeats all that the log records, and then undoes the transactions that never ended.
-pub fn recover(contents: Contents) -> Recovery {
+fn recover(contents: Contents) -> Recovery {
   var database = Database()
   for record in contents.records { database.apply(record) }
   rollbacks = database.recover()
   Recovery { database, rollbacks, torn_size: contents.torn_size }
+}
+
+// Whatever follows the checkpoint is from a run that didn't end well. It may be torn, or read back
+// without ever having reached the disk, so it's written again before anything relies on it. And a
+// checkpoint can itself hold unfinished transactions, whose rollbacks have to be saved.
+fn needs_rewrite(contents: Contents, recovery: Recovery) -> Bool {
+  contents.size > contents.checkpoint_end or not recovery.rollbacks.is_empty()
+}
+
+// Changes the store only if it has to be recovered.
+pub fn read_committed(folder: Path) -> Recovery {
+  contents = read_log(folder)
+  recovery = recover(contents)
+  if needs_rewrite(contents, recovery) { open(folder).1 } else { recovery }
 }
 
 // Creates the store if it's missing.
@@ -47,9 +61,7 @@ pub fn open(folder: Path) -> (Store, Recovery) {
   contents = log_format.decode(io.read(log_path(folder)))
   recovery = recover(contents)
 
-  // What follows the checkpoint is from a run that didn't end well. It may be torn, or read back
-  // without ever having reached the disk, so nothing is added after it.
-  log = if contents.size > contents.checkpoint_end {
+  log = if needs_rewrite(contents, recovery) {
     write_checkpoint(folder, recovery.database)
   } else {
     open_at_checkpoint(folder, contents.salt, contents.size)
