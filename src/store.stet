@@ -46,7 +46,10 @@ fn needs_rewrite(contents: Contents, recovery: Recovery) -> Bool {
 pub fn read_committed(folder: Path) -> Recovery {
   contents = read_log(folder)
   recovery = recover(contents)
-  if needs_rewrite(contents, recovery) { open(folder).1 } else { recovery }
+  if needs_rewrite(contents, recovery) { return open(folder).1 }
+
+  io.sync_parent(log_path(folder))  // The run that replaced the log may have been killed just then.
+  recovery
 }
 
 // Creates the store if it's missing.
