@@ -88,3 +88,10 @@ table other_item_clash(earlier: Mode, later: Mode) -> Clash? {
   :took   | :took or :saw_first => :front
   _       | _                   => none
 }
+
+// Returns false if `done` can make no difference to a waiting access, or to what it waits for.
+pub fn may_affect(done: Access, waiting: Access) -> Bool {
+  done.item == waiting.item
+    or waiting.mode is :saw_empty
+    or clash(done.mode, waiting.mode, is_same_item: false) is not none
+}

@@ -2,7 +2,7 @@
 // the unfinished ones, and keeps its lock until its transaction ends. The engine does no input or
 // output: its caller has to store the records that it makes before reporting its events.
 import ./collection { change_for }
-import ./conflict { Access, Clash, access_of }
+import ./conflict { Access, Clash, access_of, may_affect }
 import ./database { Database, Record, Undo }
 import ./deadlock { cycle_through }
 import ./locks { Blocker, Locks }
@@ -30,7 +30,12 @@ pub type Event =
 
 data Wait { request: Request, clashes_by_holder: Map<Text, Clash> }
 
-data Transaction { steps: List<Step> = [], collections: Set<Text> = Set(), wait: Wait? = none }
+data Transaction {
+  steps: List<Step> = [],
+  collections: Set<Text> = Set(),
+  wait: Wait? = none,
+  was_awaited: Bool = false,  // It can't be in a deadlock until it has been.
+}
 
 // What a request would come to if it ran now.
 data Trial { answer: Answer, access: Access, blockers: List<Blocker> }
@@ -38,10 +43,10 @@ data Trial { answer: Answer, access: Access, blockers: List<Blocker> }
 pub type Engine {
   pub readonly database: Database,
   transactions: Map<Text, Transaction> = Map(),
-  locks: Map<Text, Locks> = Map(),         // by collection
-  waiters: Map<Text, List<Text>> = Map(),  // by collection, longest wait first
-  unsettled: Deque<Text> = Deque(),        // collections whose waiters have to be tried again
-  suspects: Deque<Text> = Deque(),         // transactions whose wait may have closed a cycle
+  locks: Map<Text, Locks> = Map(),  // by collection
+  waiters: Map<Text, Map<Text, Access>> = Map(),  // by collection, longest wait first
+  unsettled: Deque<Text> = Deque(),  // collections whose waiters have to be tried again
+  suspects: Deque<Text> = Deque(),  // transactions whose wait may have closed a cycle
   records: List<Record> = [],
   events: List<Event> = [],
 }
@@ -124,11 +129,7 @@ fn Engine.trial(self, name: Str, request: Request) -> Trial {
 fn Engine.attempt(edit self, name: Str, request: Request) {
   trial = @trial(name, request)
   step = Step { request, answer: trial.answer }
-  if trial.blockers.is_empty() {
-    @run(name, step, trial.access)
-  } else {
-    @wait(name, step, trial.blockers)
-  }
+  if trial.blockers.is_empty() { @run(name, step, trial.access) } else { @wait(name, step, trial) }
 }
 
 fn Engine.run(edit self, name: Str, take step: Step, access: Access) {
@@ -141,7 +142,10 @@ fn Engine.run(edit self, name: Str, take step: Step, access: Access) {
   }
 
   // Even with no lock released, a waiter may now get another answer, and so have other reasons.
-  @unsettle(collection)
+  if @waiters.get(collection) is some(waiters)
+      and waiters.any((_, waiting) => may_affect(access, waiting)) {
+    @unsettle(collection)
+  }
 
   edit transaction = @transactions[name]
   @locks.get_or_insert(collection, Locks()).acquire(name, access, transaction.steps.size)
@@ -150,21 +154,17 @@ fn Engine.run(edit self, name: Str, take step: Step, access: Access) {
   @events.push(:answered(name, step))
 }
 
-fn Engine.wait(edit self, name: Str, take step: Step, blockers: [Blocker]) {
-  var reported = Map<Text, Clash>()
-  if @transactions[name].wait.take() is some(earlier) {
-    reported = earlier.clashes_by_holder
-  } else {
-    @waiters.get_or_insert(step.request.collection, []).push(name)
-  }
-
-  clashes_by_holder = Map.of(blockers, blocker => (copy blocker.holder, blocker.clash))
+fn Engine.wait(edit self, name: Str, take step: Step, trial: Trial) {
+  @waiters.get_or_insert(step.request.collection, Map())[name] = trial.access
+  reported = @transactions[name].wait.take()?.clashes_by_holder else Map()
+  clashes_by_holder = Map.of(trial.blockers, blocker => (copy blocker.holder, blocker.clash))
   @transactions[name].wait = Wait { request: step.request, clashes_by_holder }
-  unreported = blockers.filter(blocker => reported.get(blocker.holder) != blocker.clash)
+  unreported = trial.blockers.filter(blocker => reported.get(blocker.holder) != blocker.clash)
   if unreported.is_empty() { return }
 
   @events.push(:waiting(name, step, unreported.map(blocker => @explain(blocker))))
-  @suspects.push_back(name)
+  for blocker in unreported { @transactions[blocker.holder].was_awaited = true }
+  if @transactions[name].was_awaited { @suspects.push_back(name) }
 }
 
 fn Engine.explain(self, blocker: Blocker) -> Reason {
@@ -175,7 +175,7 @@ fn Engine.explain(self, blocker: Blocker) -> Reason {
 fn Engine.stop_waiting(edit self, name: Str) {
   wait = @transactions[name].wait.take() else return
   edit waiters = @waiters[wait.request.collection]
-  waiters.retain(waiter => waiter != name)
+  waiters.retain((waiter, _) => waiter != name)
   if waiters.is_empty() { @waiters.swap_remove(wait.request.collection) }
 }
 
@@ -216,7 +216,7 @@ fn Engine.settle(edit self) {
 
 fn Engine.retry_waiters(edit self, collection: Str) {
   waiters = @waiters.get(collection) else return
-  for name in copy waiters {
+  for name in waiters.keys() {
     wait = @transactions[name].wait else panic("a listed waiter isn't waiting")
     @attempt(name, wait.request)
   }
