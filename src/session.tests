@@ -106,3 +106,35 @@ test "a statement that makes no sense is refused" {
   expect complaint("ann: begin\nann: take-first s") == "a set has no take-first"
   expect complaint("ann: begin\nann: remove q x") == "a queue has no remove"
 }
+
+type Client = ann | bob | cy
+
+table Action | text: Str {
+  add_a      | "add q a"
+  add_b      | "add q b"
+  take_first | "take-first q"
+  size       | "size q"
+  commit     | "commit"
+  abort      | "abort"
+}
+
+test "a script that ends its transactions gets one outcome for each line" (
+  lines: List<(Client, Action)>,
+) {
+  var text = "create queue q"
+  for client in Client.all { text.add("\n{client.name}: begin") }
+  for (client, action) in lines {
+    text.add("\n{client.name}: {action.text}")
+    if action is :commit | :abort { text.add("\n{client.name}: begin") }
+  }
+
+  for client in Client.all { text.add("\n{client.name}: commit") }
+
+  output = transcript(text)
+  expect not output.contains("as the script ended")
+  for client in Client.all {
+    outcomes = output.lines()
+      .count(line => line.starts_with("{client.name}:") and not line.contains("would answer"))
+    expect outcomes == lines.count(line => line.0 == client) + 1
+  }
+}

@@ -1,0 +1,57 @@
+#!/bin/sh
+# Runs the built program, $PROGRAM, on large scripts, and kills it in the middle of one.
+set -eu
+
+fail() {
+  echo "$1"
+  exit 1
+}
+
+size_of() {
+  printf 't: begin\nt: size %s\nt: commit\n' "$1" | "$PROGRAM" run db 2> err | sed -n 's/.* -> //p'
+}
+
+# Two transactions share a million changes to one set, and one of them is undone.
+awk 'BEGIN {
+  print "create set big\nann: begin\nbob: begin"
+  for (i = 0; i < 500000; i++) print "ann: add big a" i "\nbob: add big b" i
+  print "ann: abort\nbob: commit"
+}' | "$PROGRAM" run db > out
+[ "$(size_of big)" = 500000 ] || fail "the abort left the wrong size"
+rm -r db
+
+# A hundred thousand transactions are open at once, and none waits.
+awk 'BEGIN {
+  print "create bag wide"
+  for (i = 0; i < 100000; i++) print "t" i ": begin\nt" i ": add wide " i % 1000
+  for (i = 0; i < 100000; i++) print "t" i ": " (i % 2 ? "commit" : "abort")
+}' | "$PROGRAM" run db > out
+if grep -q waits out; then fail "adds to a bag waited"; fi
+[ "$(size_of wide)" = 50000 ] || fail "the bag has the wrong size"
+rm -r db
+
+# The log of a store that stays small is replaced as it grows.
+awk 'BEGIN {
+  print "create queue churn"
+  for (i = 0; i < 100000; i++) print "t: begin\nt: add churn x\nt: take-first churn\nt: commit"
+  print "crash"
+}' | "$PROGRAM" run db > out || [ $? = 4 ]
+[ "$(wc -c < db/log)" -le 1100000 ] || fail "the log kept growing"
+rm -r db
+
+# A kill keeps every commit that was reported, whole, and nothing of the open transaction.
+: > out
+awk 'BEGIN {
+  print "create bag pairs\nopen: begin\nopen: add pairs x"
+  for (i = 0; i < 100000000; i++) print "t: begin\nt: add pairs x\nt: add pairs x\nt: commit"
+}' | "$PROGRAM" run db > out &
+victim=$!
+while ! grep -q committed out; do
+  kill -0 "$victim"
+  sleep 0.2
+done
+kill -9 "$victim"
+wait
+size=$(size_of pairs)
+[ $((size % 2)) = 0 ] || fail "part of a transaction survived the kill"
+[ $((size / 2)) -ge "$(grep -c committed out)" ] || fail "a reported commit was lost"
