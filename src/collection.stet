@@ -91,6 +91,17 @@ pub fn Collection.apply(edit self, change: Change) {
     other == change.item or @tally.count(other) == (old self).tally.count(other)
   }
 
+  // It adds or removes exactly one copy, and leaves the rest of a queue in order.
+  claim @tally.count(change.item) - (old self).tally.count(change.item)
+    == if change.action is :add | :push_back | :push_front { 1 } else { -1 }
+  claim match change.action {
+    :add | :remove => true
+    :push_back => @order.items() == (old self).order.items() + [change.item]
+    :push_front => @order.items() == [change.item] + (old self).order.items()
+    :pop_back => @order.items() + [change.item] == (old self).order.items()
+    :pop_front => [change.item] + @order.items() == (old self).order.items()
+  }
+
   match change.action {
     :add | :push_back | :push_front => @tally.add(change.item)
     :remove | :pop_back | :pop_front => @tally.remove(change.item)
