@@ -22,3 +22,13 @@
 
 ## Other rules
 - Names and items are UTF-8 with no NUL, as a shell's words are, and are compared byte for byte.
+- A queue has no `remove`, and a set or a bag has no `first` or `take-first`. A collection can't be
+  dropped, and creating it again as another kind is a mistake.
+- Of the waiters on a collection, the one that has waited longest is tried first. A wait is explained
+  again whenever it gets a new holder or a new reason.
+- A cycle of waits counts as a deadlock even if some other transaction's commit might yet break it.
+- A commit that wasn't reported before a crash or a disk failure may or may not have happened, but
+  never in part.
+- A command doesn't wait for a store that a run is using. It's refused at once.
+- In a log that a crash left, damage that reaches the end can't be told from an unfinished write, and
+  is reported and dropped as one. Any other damage makes every command refuse the store.
