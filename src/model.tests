@@ -2,34 +2,38 @@
 // engine's types.
 import ./database { Database }
 import ./engine { Request, Step }
-import ./operation { Answer }
+import ./operation { Answer, Kind }
 
-// Each collection is named after its kind. Sets and bags are kept sorted, so that == compares them.
-pub data Model { items: Map<Text, List<Text>> }
+// Sets and bags are kept sorted, so that == compares them.
+pub data Listing { kind: Kind, items: List<Text> = [] }
+
+pub data Model { collections: Map<Text, Listing> = Map() }
 
 pub fn Model.of(database: Database) -> Model {
-  var items = Map<Text, List<Text>>()
+  var model = Model {}
   for name, collection in database.collections {
     var all = List<Text>()
     for item, copies in collection.tally.counts {
       for _ in 0..copies { all.push(item) }
     }
 
-    items[name] = if name == "queue" { collection.order.into_list() } else { all.sorted() }
+    items = if collection.kind is :queue { collection.order.into_list() } else { all.sorted() }
+    model.collections[name] = Listing { kind: collection.kind, items }
   }
 
-  Model { items }
+  model
 }
 
 pub fn Model.run(edit self, request: Request) -> Answer {
-  edit items = @items[request.collection]
+  kind = @collections[request.collection].kind
+  edit items = @collections[request.collection].items
   item = request.operation.item
   match request.operation.verb {
     :add => {
-      if request.collection == "set" and items.has(item) { return :no }
+      if kind is :set and items.has(item) { return :no }
       items.push(item)
-      if request.collection != "queue" { items.sort() }
-      if request.collection == "set" { :yes } else { :ok }
+      if kind is not :queue { items.sort() }
+      if kind is :set { :yes } else { :ok }
     }
     :remove => {
       at = items.find(item) else return :no

@@ -3,10 +3,11 @@
 import random
 import ./database { Database }
 import ./engine { Engine, Reason, Request, Step }
-import ./model { Model }
+import ./model { Listing, Model }
 import ./operation { Kind, Operation, Verb, supports }
+import ./workload { Workload }
 
-type Move = perform(Kind, Operation) | commit | abort
+type Move = perform(collection: Text, Operation) | commit | abort
 
 data Waiter { request: Request, reasons: List<Reason> = [] }
 
@@ -20,13 +21,13 @@ data Referee {
   move_count: Int = 0,
 }
 
-fn Referee.new(kinds: [Kind], items: [Str]) -> Referee {
+fn Referee.new(start: Map<Text, Listing>) -> Referee {
   var engine = Engine(Database())
-  for kind in kinds { engine.create(kind.name, kind) }
+  for name, listing in start { engine.create(name, listing.kind) }
   var referee = Referee { committed: Model.of(engine.database), engine }
-  for kind in kinds {
-    for item in items {
-      referee.play("setup", :perform(kind, Operation { verb: :add, item }))
+  for name, listing in start {
+    for item in listing.items {
+      referee.play("setup", :perform(name, Operation { verb: :add, item }))
     }
   }
 
@@ -44,8 +45,8 @@ fn Referee.play(edit self, name: Str, move: Move) {
 
   @move_count += 1
   match move {
-    :perform(kind, operation) =>
-      @engine.perform(name, Request { line: @move_count, collection: kind.name, operation })
+    :perform(collection, operation) =>
+      @engine.perform(name, Request { line: @move_count, collection, operation })
     :commit => @engine.commit(name)
     :abort => @engine.abort(name)
   }
@@ -173,7 +174,8 @@ fn operations_on(kind: Kind) -> List<Operation> {
 
 test "every three operations by two transactions" {
   kind = each(Kind.all)
-  start = Referee([kind], ["x", "x", "", "x"][each(0..=4)..])
+  items = ["x", "x", "", "x"][each(0..=4)..].map(item => Text(item))
+  start = Referee(Map.of_pairs([("c", Listing { kind, items })]))
   for names in [["ann", "ann", "bob"], ["ann", "bob", "ann"], ["ann", "bob", "bob"]] {
     explore(start, kind, names)
   }
@@ -192,7 +194,7 @@ fn explore(referee: Referee, kind: Kind, names: [Str]) {
 
   for operation in operations_on(kind) {
     var next = copy referee
-    next.play(names[0], :perform(kind, operation))
+    next.play(names[0], :perform("c", operation))
     explore(next, kind, names[1..])
   }
 }
@@ -200,18 +202,18 @@ fn explore(referee: Referee, kind: Kind, names: [Str]) {
 // Each schedule keeps to a few operations, since a mix of them all would mostly wait.
 fn play_random_schedule(seed: Int) {
   var rng = random.new(seed)
-  items = List.filled_by(rng.below(4), _ => if rng.below(4) == 0 { "" } else { "x" })
-  var referee = Referee(Kind.all, items.map(item => item[..]))
+  items = List.filled_by(rng.below(4), _ => Text(if rng.below(4) == 0 { "" } else { "x" }))
+  var referee = Referee(Map.of(Kind.all, kind => ("{kind.name}", Listing { kind, items })))
 
   kinds = List.filled_by(1 + rng.below(2), _ => Kind.all[rng.below(3)])
   var moves: List<Move> = [:commit, :abort]
   for _ in 0..2 + rng.below(6) {
     kind = kinds[rng.below(kinds.size)]
     operations = operations_on(kind)
-    moves.grow_by(2, :perform(kind, operations[rng.below(operations.size)]))
+    moves.grow_by(2, :perform(kind.name, operations[rng.below(operations.size)]))
   }
 
-  moves.push(:perform(kinds[0], Operation { verb: :add, item: "x" }))
+  moves.push(:perform(kinds[0].name, Operation { verb: :add, item: "x" }))
   for _ in 0..40 {
     referee.play("t{rng.below(4)}", moves[rng.below(moves.size)])
   }
@@ -222,4 +224,27 @@ fn play_random_schedule(seed: Int) {
 test "random schedules of four transactions" {
   batch = each(0..50)
   for seed in batch * 100..(batch + 1) * 100 { play_random_schedule(seed) }
+}
+
+// With more items than the lock table keeps samples of, and with collections of the same kind,
+// whose locks and inverses could be mixed up.
+fn play_wide_schedule(seed: Int) {
+  var rng = random.new(seed)
+  workload = Workload.draw(edit rng)
+  var referee = Referee(workload.start)
+  for _ in 0..50 {
+    (collection, operation) = workload.pick(edit rng)
+    referee.play("t{rng.below(4)}", match rng.below(12) {
+      0 => :commit
+      1 => :abort
+      else => :perform(collection, operation)
+    })
+  }
+
+  referee.finish()
+}
+
+test "random schedules on up to five items, and several collections of a kind" {
+  batch = each(0..30)
+  for seed in batch * 100..(batch + 1) * 100 { play_wide_schedule(seed) }
 }
