@@ -1,11 +1,22 @@
 // A slow and obvious store with no transactions, written from the spec. It shares only the
 // engine's types.
+import ./change { Change }
+import ./collection { Collection }
 import ./database { Database }
 import ./engine { Request, Step }
 import ./operation { Answer, Kind }
 
 // Sets and bags are kept sorted, so that == compares them.
 pub data Listing { kind: Kind, items: List<Text> = [] }
+
+pub fn Listing.collection(self) -> Collection {
+  var target = Collection(@kind)
+  for item in @items {
+    target.apply(Change { action: if @kind is :queue { :push_back } else { :add }, item })
+  }
+
+  target
+}
 
 pub data Model { collections: Map<Text, Listing> = Map() }
 

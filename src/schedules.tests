@@ -1,15 +1,18 @@
 // Interleaves transactions on the engine, and checks the rules in NOTES.md against the model after
 // every move.
 import random
-import ./database { Database }
+import ./conflict { Access, access_of, clash }
+import ./database { Database, Undo }
 import ./engine { Engine, Reason, Request, Step }
+import ./locks { Locks }
 import ./model { Listing, Model }
 import ./operation { Kind, Operation, Verb, supports }
 import ./workload { Workload }
 
 type Move = perform(collection: Text, Operation) | commit | abort
 
-data Waiter { request: Request, reasons: List<Reason> = [] }
+// `reasons` has the latest that was reported for each holder, until that holder ends.
+data Waiter { request: Request, reasons: Map<Text, Reason> = Map() }
 
 // The engine, and what its events have said so far.
 data Referee {
@@ -54,11 +57,7 @@ fn Referee.play(edit self, name: Str, move: Move) {
   @follow_events()
   @check_recovery()
   @check_every_commit_order(@committed, @steps.keys())
-  for waiting, waiter in @waiters {
-    expect waiter.reasons.any(
-      reason => @must_wait(waiting, waiter.request, reason.holder, _ => true)
-    )
-  }
+  @check_waits()
 }
 
 fn Referee.follow_events(edit self) {
@@ -70,19 +69,38 @@ fn Referee.follow_events(edit self) {
       }
       :waiting(name, step, reasons) => {
         for reason in reasons { @check_reason(name, step.request, reason) }
-        @waiters.get_or_insert(name, Waiter { request: step.request }).reasons.extend(reasons)
+        edit waiter = @waiters.get_or_insert(name, Waiter { request: step.request })
+        for reason in reasons { waiter.reasons[reason.holder] = reason }
       }
       :committed(name) => {
         @committed = @committed.after(@steps[name])
-        @steps.swap_remove(name)
+        @forget(name)
       }
-      :aborted(name, cause, _) => {
+      :aborted(name, cause, undone) => {
         if cause is :deadlock(cycle) { @check_cycle(name, cycle) }
-        @waiters.swap_remove(name)
-        @steps.swap_remove(name)
+        @check_undone(name, undone)
+        @forget(name)
       }
     }
   }
+}
+
+fn Referee.forget(edit self, name: Str) {
+  @steps.swap_remove(name)
+  @waiters.swap_remove(name)
+  for _, edit waiter in @waiters { waiter.reasons.swap_remove(name) }
+}
+
+// An abort reports one inverse for each step that changed something, the latest first.
+fn Referee.check_undone(self, name: Str, undone: [Undo]) {
+  var state = copy @committed, changed = List<(Text, Text)>()
+  for step in @steps[name] {
+    before = copy state
+    item = if state.run(step.request) is :item(taken) { taken } else { step.request.operation.item }
+    if state != before { changed.insert(0, (step.request.collection, item)) }
+  }
+
+  expect undone.map(undo => (copy undo.collection, copy undo.inverse.item)) == changed
 }
 
 // Whichever transactions go on to commit, in whatever order, their answers are right. And the
@@ -118,11 +136,55 @@ fn Referee.check_reason(self, name: Str, request: Request, reason: Reason) {
   )
 }
 
+// Every wait in a deadlock's cycle is one that still holds.
 fn Referee.check_cycle(self, victim: Str, cycle: [Text]) {
   expect cycle.size > 2 and cycle.first() == victim and cycle.last() == victim
-  for at in 1..cycle.size {
-    expect @waiters[cycle[at - 1]].reasons.any(reason => reason.holder == cycle[at])
+  for at in 1..cycle.size { expect @holders_now(cycle[at - 1]).has(cycle[at]) }
+}
+
+// Nobody is left waiting who could go on, and no deadlock is left standing.
+fn Referee.check_waits(self) {
+  var stuck = Map.of(@waiters.keys(), name => (copy name, @holders_now(name)))
+  expect stuck.all((_, holders) => not holders.is_empty())
+  for _ in 0..@waiters.size {
+    names = stuck.keys()
+    stuck.retain((_, holders) => holders.any(holder => names.has(holder)))
   }
+
+  expect stuck.is_empty()
+}
+
+// Returns those whom a waiter has to wait for now. Expects that it has been told of each, with a
+// reason that still applies, and that the model agrees that the wait is needed.
+fn Referee.holders_now(self, name: Str) -> List<Text> {
+  waiter = @waiters[name]
+  collection = waiter.request.collection
+
+  // A new lock table can't depend on anything that the engine has remembered, skipped or kept.
+  var state = copy @committed, locks = Locks()
+  for holder, steps in @steps {
+    state = state.after(steps)
+    for at, held in @accesses(holder, collection) { locks.acquire(holder, held, at) }
+  }
+
+  target = state.collections[collection].collection()
+  asked = access_of(target.kind, waiter.request.operation, state.run(waiter.request))
+  holders = locks.blockers(name, asked, target).map(blocker => copy blocker.holder)
+  for holder in holders {
+    expect waiter.reasons.get(holder) is some(told)
+      and @accesses(holder, collection)
+        .any(held => clash(held.mode, asked.mode, held.item == asked.item) == told.clash)
+    expect @must_wait(name, waiter.request, holder, _ => true)
+  }
+
+  holders
+}
+
+fn Referee.accesses(self, holder: Str, collection: Str) -> List<Access> {
+  kind = @committed.collections[collection].kind
+  @steps[holder]
+    .filter(step => step.request.collection == collection)
+    .map(step => access_of(kind, step.request.operation, step.answer))
 }
 
 // True if the request fails to commute with one of the holder's blamed operations, after some of
