@@ -1,8 +1,13 @@
 // These tests run the real main on a simulated machine.
+import random
 import server/scenarios {
   CommandResult, becomes_true, power_loss, read_file_bytes, run_command, check_concurrent,
   start_command, wait, write_file,
 }
+import ./model { Model }
+import ./script { Statement }
+import ./transcript { Transcript, script_text, shown }
+import ./workload { Workload }
 
 // Runs a scene on a machine whose store, db, has the queue q, which holds a.
 fn with_store(scene: fn()) {
@@ -196,5 +201,32 @@ test "a transaction that a crash left in the checkpoint is undone only once" wit
     _ = run_script("ann: begin\nann: take-first q\ncheckpoint\ncrash")
     _ = run_script("bob: begin\nbob: take-first q\nbob: commit\ncrash")
     expect run_command("show db") == CommandResult { stdout: "queue q:\n" }
+  })
+}
+
+// Runs the statements on a store that holds `start`, and checks what's printed against the model.
+fn run_checked(start: Model, statements: [Statement]) -> Transcript {
+  result = run_script(script_text(statements))
+  checked = transcript.check(start, statements, result.stdout)
+  expect result.exit_code == checked.exit_code()
+  checked
+}
+
+test "random scripts print the model's answers, and the store reopens as the model" with scenarios {
+  var rng = random.new(each(0..300))
+  workload = Workload.draw(edit rng)
+  scenarios.run(main, autostart: false, () => {
+    var state = run_checked(Model {}, workload.setup()).committed()
+    for _ in 0..4 {
+      var statements = workload.script(edit rng, 60)
+      if rng.below(2) == 0 { statements.push(:crash) }
+      state = run_checked(state, statements).committed()
+      if rng.below(2) == 0 { power_loss() }
+
+      // Otherwise it's the next run that recovers.
+      if rng.below(2) == 0 { expect run_command("show db").stdout == shown(state) }
+    }
+
+    expect run_command("show db").stdout == shown(state)
   })
 }

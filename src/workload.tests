@@ -2,6 +2,7 @@
 import random { Rng }
 import ./model { Listing }
 import ./operation { Kind, Operation, Verb, supports }
+import ./script { Statement }
 
 // The empty item is also the one that operations without an item are filed under.
 const all_items: List<Text> = ["x", "", "y", "z", "w"]
@@ -36,4 +37,39 @@ pub fn Workload.pick(self, edit rng: Rng) -> (Text, Operation) {
   verb = verbs[rng.below(verbs.size)]
   item = if verb.takes_item { draw_item(edit rng, @item_count) } else { "" }
   (collection, Operation { verb, item })
+}
+
+// Returns a script that creates the collections, and commits what they start with.
+pub fn Workload.setup(self) -> List<Statement> {
+  var statements: List<Statement> = [:in_transaction("setup", :begin)]
+  for name, listing in @start {
+    statements.push(:create(name, listing.kind))
+    for item in listing.items {
+      statements.push(:in_transaction("setup", :perform(name, Operation { verb: :add, item })))
+    }
+  }
+
+  statements + [:in_transaction("setup", :commit)]
+}
+
+// Returns a script for four clients, which may leave some of them unfinished.
+pub fn Workload.script(self, edit rng: Rng, length: Int) -> List<Statement> {
+  var statements = List<Statement>(), begun = Set<Text>()
+  while statements.size < length {
+    name = "t{rng.below(4)}"
+    if begun.add(name) { statements.push(:in_transaction(name, :begin)) }
+    (collection, operation) = @pick(edit rng)
+    statement: Statement = match rng.below(24) {
+      0 => :checkpoint
+      1 => :create("extra{rng.below(2)}", :bag)
+      2 | 3 => :in_transaction(name, :abort)
+      4..=9 => :in_transaction(name, :commit)
+      else => :in_transaction(name, :perform(collection, operation))
+    }
+
+    if statement is :in_transaction(_, :commit | :abort) { begun.swap_remove(name) }
+    statements.push(statement)
+  }
+
+  statements
 }
