@@ -5,6 +5,7 @@ import server/scenarios {
   start_command, wait, write_file,
 }
 import ./model { Model }
+import ./operation { Operation, Verb }
 import ./script { Statement }
 import ./transcript { Transcript, script_text, shown }
 import ./workload { Workload }
@@ -229,4 +230,91 @@ test "random scripts print the model's answers, and the store reopens as the mod
 
     expect run_command("show db").stdout == shown(state)
   })
+}
+
+// Types the parts into a run on db under faults, and expects the store to be left as it was at the
+// last creation or commit that was reported, or at a later one.
+fn check_under_faults(setup: [Statement], parts: [List<Statement>]) {
+  start = run_checked(Model {}, setup).committed()
+
+  // What a run prints doesn't depend on how its lines arrive, so a twin store says what to expect.
+  statements = parts.flat_map(part => copy part)
+  _ = run_command("run twin", input: script_text(setup))
+  whole = run_command("run twin", input: script_text(statements)).stdout
+  expected = transcript.check(start, statements, whole)
+
+  printed = simulate(() => {
+    process = start_command("run db")
+    for part in parts {
+      process.type_text(script_text(part))
+      wait(1s)
+    }
+
+    process.close_input()
+    exit_code = process.wait_for_exit(1h)
+    expect exit_code is not none
+    expect exit_code != expected.exit_code() or process.stdout() == whole
+    process.stdout()
+  })
+
+  expect whole.starts_with(printed)
+  reported = printed.count(": committed") + printed.count("created ")
+  recovered = run_command("show db").stdout
+  state = expected.states[reported..].first_where(state => shown(state) == recovered)
+  expect state is not none
+
+  // What the next run builds on has to be as durable as what it adds.
+  next = run_checked(state else Model {}, [:create("next", :set), :crash]).committed()
+  power_loss()
+  expect run_command("show db").stdout == shown(next)
+}
+
+test "whatever fails in a random script, the store keeps whole commits, and all that were reported"
+    with scenarios {
+  var rng = random.new(each(0..6))
+  workload = Workload.draw(edit rng)
+  parts = workload.script(edit rng, 48).chunks(12).map(part => copy part)
+  scenarios.run(main, autostart: false, () => check_under_faults(workload.setup(), parts))
+}
+
+fn ask(name: Str, verb: Verb, item: Str = "") -> Statement {
+  :in_transaction(name, :perform("q", Operation { verb, item }))
+}
+
+// Each take of this queue's item logs it twice, so four of them take the log past a mebibyte.
+fn large_setup() -> List<Statement> {
+  large = "x".repeat(132_000)
+  [
+    :create("q", :queue),
+    :in_transaction("t", :begin),
+    ask("t", :add, large),
+    :in_transaction("t", :commit),
+  ]
+}
+
+// The first part sets off a checkpoint, while ann is unfinished and bob has just committed.
+fn growing_parts() -> List<List<Statement>> {
+  var first: List<Statement> = [:in_transaction("ann", :begin), ask("ann", :add, "a")]
+  for ending in [script.Command.abort, :abort, :abort, :commit] {
+    first += [
+      :in_transaction("bob", :begin),
+      ask("bob", :take_first),
+      :in_transaction("bob", ending),
+    ]
+  }
+
+  [first, [ask("ann", :add, "b"), :in_transaction("ann", :commit), :crash]]
+}
+
+test "a log that has grown is replaced by a checkpoint, unasked" with scenarios {
+  scenarios.run(main, autostart: false, () => {
+    start = run_checked(Model {}, large_setup()).committed()
+    _ = run_checked(start, growing_parts()[0] + [:crash])
+    expect run_command("log db").stdout
+      == "created queue q\nq holds: a\nann: unfinished\n  undo: pop-back q a\n"
+  })
+}
+
+test "whatever fails as a growing log is replaced, no reported commit is lost" with scenarios {
+  scenarios.run(main, autostart: false, () => check_under_faults(large_setup(), growing_parts()))
 }
