@@ -14,4 +14,9 @@ table opposite(action: Action) -> Action {
   :pop_front  => :push_front
 }
 
+// The copies of its item that an action adds.
+pub spec fn gain(action: Action) -> Int {
+  if action is :add | :push_back | :push_front { 1 } else { -1 }
+}
+
 pub fn Change.inverse(self) -> Change { Change { action: opposite(@action), item: @item } }

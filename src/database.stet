@@ -1,6 +1,8 @@
 // The collections, and the inverses that would undo each unfinished transaction. Every change
 // arrives as a Record, so replaying a log goes through the same code as running a transaction.
-import ./change { Change }
+part database_terms
+
+import ./change { Action, Change, gain }
 import ./collection { Collection, Run }
 import ./operation { Kind }
 
@@ -27,6 +29,43 @@ pub type Database {
 pub fn Database.new() -> Database { Database {} }
 
 pub fn Database.apply(edit self, record: Record) {
+  // An abort takes back all of its transaction's changes, and nobody else's.
+  claim if succeeds and record is :aborted(transaction) { is_undone(transaction, old self, self) }
+
+  // It's only refused if one of its inverses has nothing to work on.
+  claim if record is :aborted(transaction) and (old @unfinished).get(transaction) is some(undos) {
+    if (old self).can_undo(undos) { succeeds }
+  }
+
+  // A change's inverse is kept for its own transaction, and a commit forgets just that one's.
+  claim every other: Text {
+    before = (old self).undos(other)
+    if succeeds and record is :changed(transaction, name, _, inverse) {
+      @undos(other)
+        == if other == transaction { before + [Undo { collection: name, inverse }] } else { before }
+    }
+  }
+
+  claim if succeeds and record is :committed(transaction) {
+    identical(@collections, old @collections) and ends_only(transaction, old self, self)
+  }
+
+  // What's committed changes only at a commit, and then by just that transaction's changes.
+  claim every name: Text {
+    every item: Text {
+      if succeeds {
+        gained = @committed_copies(name, item) - (old self).committed_copies(name, item)
+        match record {
+          :created(_, _) | :aborted(_) => gained == 0
+          :changed(_, _, change, inverse) => gained == 0 or inverse != change.inverse()
+          :committed(transaction) =>
+            gained == -copies_undone((old self).undos(transaction), name, item)
+          :holds(_, _) | :unfinished(_, _) => true
+        }
+      }
+    }
+  }
+
   match record {
     :created(name, kind) => {
       if @collections.has(name) { fail Inconsistent {} }
@@ -37,9 +76,7 @@ pub fn Database.apply(edit self, record: Record) {
       @unfinished.get_or_insert(transaction, []).push(Undo { collection: name, inverse })
     }
     :committed(transaction) => _ = @finish(transaction)
-    :aborted(transaction) => for undo in reverse @finish(transaction) {
-      @change(undo.collection, undo.inverse)
-    }
+    :aborted(transaction) => @undo(@finish(transaction))
     :holds(name, runs) => for run in runs {
       is_queue = @collections.get(name)?.kind == :queue
       change = Change { action: if is_queue { :push_back } else { :add }, item: run.item }
@@ -49,7 +86,70 @@ pub fn Database.apply(edit self, record: Record) {
   }
 }
 
+fn Database.undo(edit self, undos: [Undo]) {
+  claim if (old self).can_undo(undos) { succeeds }
+  claim identical(@unfinished, old @unfinished)
+  claim every name: Text { @kind_of(name) == (old self).kind_of(name) }
+  claim every name: Text {
+    every item: Text {
+      if succeeds {
+        @copies(name, item) == (old self).copies(name, item) + copies_undone(undos, name, item)
+      }
+    }
+  }
+
+  claim every name: Text {
+    if succeeds and are_of_operations(undos) {
+      @queued(name) + pushed(undos, name) == taken(undos, name) + (old self).queued(name)
+    }
+  }
+
+  for at, undo in reverse undos {
+    invariant every name: Text { @kind_of(name) == (old self).kind_of(name) }
+    invariant every name: Text {
+      every item: Text {
+        @copies(name, item)
+          == (old self).copies(name, item) + copies_undone(undos[at..], name, item)
+      }
+    }
+
+    invariant every name: Text {
+      if are_of_operations(undos) {
+        @queued(name) + pushed(undos[at..], name)
+          == taken(undos[at..], name) + (old self).queued(name)
+      }
+    }
+
+    @change(undo.collection, undo.inverse)
+  }
+}
+
 fn Database.change(edit self, name: Str, change: Change) {
+  claim succeeds == ((old self).collections.get(name) is some(target) and target.allows(change))
+  claim identical(@unfinished, old @unfinished)
+  claim every other: Text { @kind_of(other) == (old self).kind_of(other) }
+  claim every other: Text {
+    every item: Text {
+      @copies(other, item) - (old self).copies(other, item)
+        == if succeeds and other == name and item == change.item { gain(change.action) } else { 0 }
+    }
+  }
+
+  claim every other: Text {
+    before = (old self).queued(other)
+    if fails or other != name {
+      @queued(other) == before
+    } else {
+      match change.action {
+        :add | :remove => @queued(other) == before
+        :push_back => @queued(other) == before + [change.item]
+        :push_front => @queued(other) == [change.item] + before
+        :pop_back => @queued(other) + [change.item] == before
+        :pop_front => [change.item] + @queued(other) == before
+      }
+    }
+  }
+
   edit target = @collections.get(name) else fail Inconsistent {}
   if not target.allows(change) { fail Inconsistent {} }
   target.apply(change)
@@ -84,8 +184,26 @@ pub data Rollback { transaction: Text, undone: List<Undo> }
 // Aborts the transactions that a crash left unfinished. Any order will do, since the locks only let
 // changes overlap if they commute.
 pub fn Database.recover(edit self) -> List<Rollback> {
+  // Nothing is left of them, and all that was committed is.
+  claim if succeeds { @unfinished.is_empty() }
+  claim every name: Text {
+    every item: Text {
+      if succeeds {
+        @copies(name, item) == (old self).committed_copies(name, item)
+      }
+    }
+  }
+
   var rollbacks = List<Rollback>()
-  for transaction in @unfinished.keys().sorted() {
+  transactions = @unfinished.keys().sorted()
+  for at, transaction in transactions {
+    invariant every left, _ in @unfinished { transactions[at..].has(left) }
+    invariant every name: Text {
+      every item: Text {
+        @committed_copies(name, item) == (old self).committed_copies(name, item)
+      }
+    }
+
     rollbacks.push(Rollback { transaction, undone: @undo_plan(transaction) })
     @apply(:aborted(transaction))
   }
