@@ -30,14 +30,36 @@ pub fn Collection.has(self, item: Str) -> Bool { @tally.count(item) > 0 }
 
 pub data Run { item: Text, copies: Size }
 
+pub spec fn copies_in(runs: [Run], item: Text) -> Int {
+  runs.sum(run => if run.item == item { run.copies } else { 0 })
+}
+
+pub spec fn items_in(runs: [Run]) -> [Text] { runs.flat_map(run => repeated(run.item, run.copies)) }
+
+pub spec fn repeated(item: Text, copies: Int) -> [Text] {
+  if copies <= 0 { [] } else { repeated(item, copies - 1) + [item] }
+}
+
+pub spec fn Collection.is_listed_by(self, runs: [Run]) -> Bool {
+  every item: Text { copies_in(runs, item) == @tally.count(item) }
+    and if @kind is :queue { items_in(runs) == @order.items() }
+}
+
 // Returns the contents: a queue's from front to back, and the others' in no particular order.
 pub fn Collection.runs(self) -> List<Run> {
+  claim @is_listed_by(result)
+
   if @kind is not :queue {
     return @tally.counts.map((item, copies) => Run { item, copies })
   }
 
   var runs = List<Run>()
-  for item in @order {
+  for at, item in @order {
+    invariant items_in(runs) == @order.items()[..at]
+    invariant every other: Text {
+      copies_in(runs, other) == @order.items()[..at].count(queued => queued == other)
+    }
+
     if runs.last()?.item != item { runs.push(Run { item, copies: 0 }) }
     runs[runs.size - 1].copies += 1
   }

@@ -3,7 +3,7 @@
 part database_terms
 
 import ./change { Action, Change, gain }
-import ./collection { Collection, Run }
+import ./collection { Collection, Run, copies_in, items_in, repeated }
 import ./operation { Kind }
 
 pub data Undo { collection: Text, inverse: Change }
@@ -50,6 +50,23 @@ pub fn Database.apply(edit self, record: Record) {
     identical(@collections, old @collections) and ends_only(transaction, old self, self)
   }
 
+  // The records of a checkpoint.
+  claim if record is :created(name, kind) {
+    succeeds == ((old self).kind_of(name) is none)
+      and if succeeds { is_created(name, kind, old self, self) }
+  }
+
+  claim if record is :holds(name, runs) and (old self).has_room_for(name, runs) {
+    succeeds and is_filled(name, runs, old self, self)
+  }
+
+  claim if record is :unfinished(transaction, undos) {
+    succeeds and identical(@collections, old @collections) and every other: Text {
+      @unfinished.get(other)
+        == if other == transaction { undos } else { (old @unfinished).get(other) }
+    }
+  }
+
   // What's committed changes only at a commit, and then by just that transaction's changes.
   claim every name: Text {
     every item: Text {
@@ -77,12 +94,41 @@ pub fn Database.apply(edit self, record: Record) {
     }
     :committed(transaction) => _ = @finish(transaction)
     :aborted(transaction) => @undo(@finish(transaction))
-    :holds(name, runs) => for run in runs {
-      is_queue = @collections.get(name)?.kind == :queue
-      change = Change { action: if is_queue { :push_back } else { :add }, item: run.item }
-      for _ in 0..run.copies { @change(name, change) }
-    }
+    :holds(name, runs) => @fill(name, runs)
     :unfinished(transaction, undos) => @unfinished[transaction] = undos
+  }
+}
+
+fn Database.fill(edit self, name: Str, runs: [Run]) {
+  claim if (old self).has_room_for(name, runs) { succeeds }
+  claim if succeeds { is_filled(name, runs, old self, self) }
+
+  is_queue = @collections.get(name)?.kind == :queue
+  for at, run in runs {
+    invariant is_filled(name, runs[..at], old self, self)
+
+    spec before = self
+    change = Change { action: if is_queue { :push_back } else { :add }, item: run.item }
+    prove copies_in(runs[..at], run.item) + run.copies <= copies_in(runs, run.item)
+    for copies in 0..run.copies {
+      invariant identical(@unfinished, before.unfinished)
+      invariant every other: Text {
+        @kind_of(other) == before.kind_of(other)
+          and @queued(other)
+            == before.queued(other)
+              + if other == name and is_queue { repeated(run.item, copies) } else { [] }
+      }
+
+      invariant every other: Text {
+        every item: Text {
+          @copies(other, item)
+            == before.copies(other, item)
+              + if other == name and item == run.item { copies } else { 0 }
+        }
+      }
+
+      @change(name, change)
+    }
   }
 }
 
@@ -169,6 +215,18 @@ pub fn Database.undo_plan(self, transaction: Str) -> List<Undo> {
 // Returns records that rebuild the database. Unfinished changes are included, with their inverses,
 // so a checkpoint never has to wait for a transaction.
 pub fn Database.checkpoint(self) -> List<Record> {
+  claim result.size == 2 * @collections.size + @unfinished.size
+  claim every at, entry in @collections.entry_list() {
+    result[2 * at] == :created(entry.key, entry.value.kind)
+      and result[2 * at + 1] is :holds(name, runs)
+      and name == entry.key
+      and entry.value.is_listed_by(runs)
+  }
+
+  claim every at, entry in @unfinished.entry_list() {
+    result[2 * @collections.size + at] == :unfinished(entry.key, entry.value)
+  }
+
   var records = List<Record>()
   for name, collection in @collections {
     records.push(:created(name, collection.kind))

@@ -92,3 +92,37 @@ pub spec fn is_undone(transaction: Text, before: Database, after: Database) -> B
       }
     }
 }
+
+pub spec fn Database.has_room_for(self, name: Text, runs: [Run]) -> Bool {
+  kind = @kind_of(name) else return false
+  kind is not :set or every item: Text { @copies(name, item) + copies_in(runs, item) <= 1 }
+}
+
+// True if `after` is `before` with the runs added to one collection.
+pub spec fn is_filled(name: Text, runs: [Run], before: Database, after: Database) -> Bool {
+  identical(after.unfinished, before.unfinished)
+    and every other: Text {
+      is_queued = other == name and before.kind_of(name) == :queue
+      after.kind_of(other) == before.kind_of(other)
+        and after.queued(other)
+          == before.queued(other) + if is_queued { items_in(runs) } else { [] }
+    }
+    and every other: Text {
+      every item: Text {
+        after.copies(other, item)
+          == before.copies(other, item) + if other == name { copies_in(runs, item) } else { 0 }
+      }
+    }
+}
+
+// True if `after` is `before` with one more collection, which is empty.
+pub spec fn is_created(name: Text, kind: Kind, before: Database, after: Database) -> Bool {
+  identical(after.unfinished, before.unfinished)
+    and every other: Text {
+      after.kind_of(other) == (if other == name { kind } else { before.kind_of(other) })
+        and after.queued(other) == before.queued(other)
+    }
+    and every other: Text {
+      every item: Text { after.copies(other, item) == before.copies(other, item) }
+    }
+}

@@ -53,3 +53,54 @@ proof fn equal_items_commute(a: [Text], b: [Text]) {
 
   claim a + b == b + a
 }
+
+// A checkpoint's records are never refused, and rebuild the database that they were taken from.
+pub fn checkpoint_rebuilds(original: Database) -> ProofOnly<Bool> {
+  claim succeeds and result
+
+  records = original.checkpoint()
+  spec collections = original.collections.entry_list()
+  spec unfinished = original.unfinished.entry_list()
+  var rebuilt = Database()
+  for at, record in records {
+    invariant every name: Text {
+      if original.kind_of(name) is none { rebuilt.kind_of(name) is none }
+    }
+
+    invariant every i, entry in collections {
+      rebuilt.kind_of(entry.key) == if 2 * i < at { entry.value.kind } else { none }
+    }
+
+    invariant every i, entry in collections {
+      rebuilt.queued(entry.key) == if 2 * i + 1 < at { original.queued(entry.key) } else { [] }
+    }
+
+    invariant every i, entry in collections {
+      every item: Text {
+        rebuilt.copies(entry.key, item)
+          == if 2 * i + 1 < at { original.copies(entry.key, item) } else { 0 }
+      }
+    }
+
+    invariant every transaction, _ in rebuilt.unfinished { original.unfinished.has(transaction) }
+    invariant every i, entry in unfinished {
+      if 2 * collections.size + i < at { rebuilt.unfinished.get(entry.key) == entry.value }
+    }
+
+    prove if at < 2 * collections.size {
+      entry = collections[at / 2]
+      if at % 2 == 0 {
+        record == :created(entry.key, entry.value.kind)
+      } else {
+        record is :holds(name, runs) and name == entry.key and entry.value.is_listed_by(runs)
+      }
+    } else {
+      entry = unfinished[at - 2 * collections.size]
+      record == :unfinished(entry.key, entry.value)
+    }
+
+    rebuilt.apply(record)
+  }
+
+  proof_only(are_alike(rebuilt, original))
+}
