@@ -8,7 +8,51 @@ pub data Share {
   known: Int = 0,  // the fewest copies that there can be now, if its answers are right
 }
 
+// The copies of its item that an operation added.
+pub spec fn gain_of(mode: Mode) -> Int {
+  if mode is :inserted | :added | :pushed {
+    1
+  } else if mode is :deleted | :removed | :took {
+    -1
+  } else {
+    0
+  }
+}
+
+pub spec fn needs_copy(mode: Mode) -> Bool {
+  gain_of(mode) < 0 or mode is :saw_present | :saw_first
+}
+
+pub spec fn added_by(modes: [Mode]) -> Int { modes.sum(mode => gain_of(mode)) }
+
+// True if a transaction that began with this many copies of an item, and ran alone, would find one
+// for each operation that needs one.
+pub spec fn finds_copies(modes: [Mode], start: Int) -> Bool {
+  start >= 0 and every at, mode in modes {
+    if needs_copy(mode) { start + added_by(modes[..at]) > 0 }
+  }
+}
+
+// The fewest copies that those operations can leave.
+pub spec fn known_by(modes: [Mode]) -> Int {
+  claim result >= 0 and result >= added_by(modes)
+
+  last = modes.last() else return 0
+  max(known_by(modes[..modes.size - 1]), Int(needs_copy(last))) + gain_of(last)
+}
+
+pub proof fn known_is_exact(modes: [Mode], start: Int) {
+  claim finds_copies(modes, start) == (start + added_by(modes) >= known_by(modes))
+
+  if modes.size > 0 { known_is_exact(modes[..modes.size - 1], start) }
+}
+
 pub fn Share.after(self, mode: Mode) -> Share {
+  claim result.added == @added + gain_of(mode)
+  claim if @known >= 0 {
+    result.known == max(@known, Int(needs_copy(mode))) + gain_of(mode)
+  }
+
   match mode {
     :inserted | :added | :pushed => Share { added: @added + 1, known: @known + 1 }
     :deleted | :removed | :took => Share { added: @added - 1, known: max(@known - 1, 0) }

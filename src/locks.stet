@@ -3,19 +3,10 @@
 import ./collection { Collection }
 import ./conflict { Access, Clash, Mode, clash }
 import ./escrow { Share }
+import ./stake { Lock, Stake }
 
 // An unfinished operation that another has to wait for. `step` is its place in its transaction.
 pub data Blocker { holder: Text, step: Size, clash: Clash }
-
-data Lock { mode: Mode, step: Size }
-
-// What one transaction holds on one item.
-data Stake {
-  holder: Text,
-  locks: List<Lock> = [],  // its latest in each mode, oldest first
-  share: Share = Share {},
-  witness: Lock? = none,  // the operation since which it has known of a copy
-}
 
 data Sample { item: Text, step: Size }
 
@@ -33,7 +24,7 @@ pub fn Locks.acquire(edit self, holder: Str, access: Access, step: Size) {
   edit stakes = @stakes_by_item.get_or_insert(access.item, [])
   at = stakes.find_where(stake => stake.holder == holder) else stakes.size
   if at == stakes.size {
-    stakes.push(Stake { holder })
+    stakes.push(Stake(holder))
     @items_by_holder.get_or_insert(holder, []).push(access.item)
   }
 
@@ -43,16 +34,6 @@ pub fn Locks.acquire(edit self, holder: Str, access: Access, step: Size) {
   if samples.size < 2 and samples.all(sample => sample.item != access.item) {
     samples.push(Sample { item: access.item, step })
   }
-}
-
-fn Stake.add(edit self, lock: Lock) {
-  @share = @share.after(lock.mode)
-  @witness = if @share.known == 0 { none } else { @witness else lock }
-
-  // Once the holder has taken the item that it saw first, it doesn't matter what comes next.
-  if lock.mode is :took { @locks.retain(held => held.mode is not :saw_first) }
-  @locks.retain(held => held.mode != lock.mode)
-  @locks.push(lock)
 }
 
 pub fn Locks.release(edit self, holder: Str) {
