@@ -1,5 +1,7 @@
 // The locks that unfinished transactions hold on one collection. They're indexed so that the cost
 // of judging an operation doesn't grow with the number of items that are locked.
+part locks_terms
+
 import ./collection { Collection }
 import ./conflict { Access, Clash, Mode, clash }
 import ./escrow { Share }
@@ -7,6 +9,8 @@ import ./stake { Lock, Stake }
 
 // An unfinished operation that another has to wait for. `step` is its place in its transaction.
 pub data Blocker { holder: Text, step: Size, clash: Clash }
+
+data Held { holder: Text, item: Text, lock: Lock }
 
 data Sample { item: Text, step: Size }
 
@@ -16,11 +20,75 @@ pub type Locks {
   // For clashes between different items, the first two items that each holder locked in each mode.
   // Two are enough to find one that differs from any given item.
   samples: Map<Mode, Map<Text, List<Sample>>> = Map(),
+  held: ProofOnly<List<Held>> = proof_only([]),  // every lock, which the fields above sum up
+}
+  // Each holder of locks on an item has one stake in it, which is made of just those locks.
+  claim every item: Text { have_one_each(@stakes(item)) }
+  claim every item: Text {
+    every stake in @stakes(item) { stake.history == @history(stake.holder, item) }
+  }
+  claim every holder: Text {
+    every item: Text {
+      if not @history(holder, item).is_empty() {
+        any stake in @stakes(item) { stake.holder == holder }
+      }
+    }
+  }
+  // Each stake can be found from its holder.
+  claim every item: Text {
+    every stake in @stakes(item) {
+      @items_by_holder.get(stake.holder) is some(items) and items.has(item)
+    }
+  }
+  // Samples are of real locks, and an item is only left out if two others are in.
+  claim every holder: Text {
+    every mode: Mode {
+      samples = @samples_of(holder, mode)
+      (samples.size < 2 or samples[0].item != samples[1].item) and every sample in samples {
+        any lock in @history(holder, sample.item) { lock.mode == mode and lock.step == sample.step }
+      }
+    }
+  }
+  claim every holder: Text {
+    every item: Text {
+      every lock in @history(holder, item) {
+        samples = @samples_of(holder, lock.mode)
+        samples.size >= 2 or (samples.size == 1 and samples[0].item == item)
+      }
+    }
+  }
+
+pub fn Locks.new() -> Locks {
+  claim every holder: Text {
+    every item: Text { result.history(holder, item).is_empty() }
+  }
+
+  Locks {}
 }
 
-pub fn Locks.new() -> Locks { Locks {} }
-
 pub fn Locks.acquire(edit self, holder: Str, access: Access, step: Size) {
+  // It adds this lock, and changes no other.
+  claim every other: Text {
+    every item: Text {
+      before = (old self).history(other, item)
+      @history(other, item)
+        == if other == holder and item == access.item {
+          before + [Lock { mode: access.mode, step }]
+        } else {
+          before
+        }
+    }
+  }
+
+  proof history_after_acquire(@held, Held {
+    holder,
+    item: access.item,
+    lock: Lock { mode: access.mode, step },
+  })
+
+  @held =
+    proof_only(@held + [Held { holder, item: access.item, lock: Lock { mode: access.mode, step } }])
+
   edit stakes = @stakes_by_item.get_or_insert(access.item, [])
   at = stakes.find_where(stake => stake.holder == holder) else stakes.size
   if at == stakes.size {
@@ -37,8 +105,27 @@ pub fn Locks.acquire(edit self, holder: Str, access: Access, step: Size) {
 }
 
 pub fn Locks.release(edit self, holder: Str) {
+  // It drops all of this holder's locks, and nobody else's.
+  claim every other: Text {
+    every item: Text {
+      @history(other, item) == if other == holder { [] } else { (old self).history(other, item) }
+    }
+  }
+
   items = @items_by_holder.swap_remove(holder) else return
-  for item in items {
+  proof history_after_release(@held, holder)
+  @held = proof_only(@held.filter(held => held.holder != holder))
+  for at, item in items {
+    invariant every other: Text {
+      before = stakes_in(old @stakes_by_item, other)
+      stakes_in(@stakes_by_item, other)
+        == if items[..at].has(other) {
+          before.filter(stake => stake.holder != holder)
+        } else {
+          before
+        }
+    }
+
     edit stakes = @stakes_by_item[item]
     stakes.retain(stake => stake.holder != holder)
     if stakes.is_empty() { @stakes_by_item.swap_remove(item) }
