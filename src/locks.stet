@@ -4,8 +4,8 @@ part locks_terms
 
 import ./collection { Collection }
 import ./conflict { Access, Clash, Mode, clash }
-import ./escrow { Share }
-import ./stake { Lock, Stake }
+import ./escrow { Share, added_by, gain_of, known_by, needs_copy }
+import ./stake { Lock, Stake, is_in_force, modes_of }
 
 // An unfinished operation that another has to wait for. `step` is its place in its transaction.
 pub data Blocker { holder: Text, step: Size, clash: Clash }
@@ -137,64 +137,182 @@ pub fn Locks.release(edit self, holder: Str) {
 // Returns one blocker for each transaction that `asker` has to wait for, and prefers one on the
 // same item. `target` is the collection as it is before the access.
 pub fn Locks.blockers(self, asker: Str, access: Access, target: Collection) -> List<Blocker> {
+  // Each blocker is an unfinished operation that clashes in the way that it says, and whose holder
+  // has to be waited for.
+  claim every blocker in result {
+    @is_real(blocker, access) and @must_wait(asker, blocker.holder, access, target)
+  }
+
+  // Nobody who has to be waited for is left out, unless the wait is for the front of a queue.
+  claim every holder: Text {
+    if @must_wait(asker, holder, access, target) {
+      any blocker in result { blocker.holder == holder or blocker.clash is :front }
+    }
+  }
+
   on_other_items = @on_other_items(asker, access)
 
   // While the front of a queue is in doubt, the access may turn out to be of another item.
   at_front = on_other_items.filter(blocker => blocker.clash is :front)
   if not at_front.is_empty() { return at_front }
 
-  var blockers = @on_same_item(asker, access, target) + on_other_items
+  one_for_each_holder(@on_same_item(asker, access, target) + on_other_items)
+}
+
+fn one_for_each_holder(take blockers: List<Blocker>) -> List<Blocker> {
+  claim every kept in result {
+    any blocker in old blockers { blocker == kept }
+  }
+
+  claim every blocker in old blockers {
+    any kept in result { kept.holder == blocker.holder }
+  }
+
   blockers.sort_by(blocker => blocker.holder[..])
   blockers.dedup_by(blocker => blocker.holder[..])
   blockers
 }
 
+// The copies of an item and the shares in them, as an access would leave them.
+data Outlook { copies: Int, at_risk: Int, is_asker_short: Bool }
+
 fn Locks.on_same_item(self, asker: Str, access: Access, target: Collection) -> List<Blocker> {
+  claim every blocker in result {
+    blocker.holder != asker
+      and @is_real(blocker, access)
+      and @conflicts_on_item(asker, blocker.holder, access, target)
+  }
+
+  claim every holder: Text {
+    if holder != asker and @conflicts_on_item(asker, holder, access, target) {
+      any blocker in result { blocker.holder == holder }
+    }
+  }
+
   stakes = @stakes_by_item.get(access.item) else return []
 
-  // The copies and the shares are those that the access would leave.
   share_before = stakes.first_where(stake => stake.holder == asker)?.share else Share {}
   share = share_before.after(access.mode)
   copies = target.tally.count(access.item) + share.added - share_before.added
   at_risk = stakes.sum(stake => stake.share.at_risk()) + share.at_risk() - share_before.at_risk()
-  is_asker_short = not share.is_covered(copies, at_risk)
+  outlook = Outlook { copies, at_risk, is_asker_short: not share.is_covered(copies, at_risk) }
+  prove share_before.added == @added(asker, access.item)
+    and share_before.known == @known(asker, access.item)
+  prove stakes.sum(stake => stake.share.at_risk()) == @at_risk(access.item)
+  prove outlook.is_asker_short == @would_be_short(asker, asker, access, target)
 
-  stakes.filter_map(stake => {
-    if stake.holder == asker { return none }
-
-    if stake.witness is some(witness) and not stake.share.is_covered(copies, at_risk) {
-      found = clash(witness.mode, access.mode, is_same_item: true)
-        else panic("only a removal can leave another transaction short")
-      return Blocker { holder: stake.holder, step: witness.step, clash: found }
+  var blockers = List<Blocker>()
+  for at, stake in stakes {
+    invariant every blocker in blockers {
+      blocker.holder != asker
+        and @is_real(blocker, access)
+        and @conflicts_on_item(asker, blocker.holder, access, target)
     }
 
-    for lock in reverse stake.locks {
-      found = clash(lock.mode, access.mode, is_same_item: true) else continue
-      must_wait = match found {
-        :size | :presence | :copies | :order | :front | :emptiness => true
-        :added_copy => is_asker_short and stake.share.at_risk() > 0
-        :seen_copy => false  // The holder is covered.
-        :seen_front => target.order.get(1) != access.item
-      }
-
-      if must_wait {
-        return Blocker { holder: stake.holder, step: lock.step, clash: found }
+    invariant every done in stakes[..at] {
+      if done.holder != asker and @conflicts_on_item(asker, done.holder, access, target) {
+        any blocker in blockers { blocker.holder == done.holder }
       }
     }
 
-    none
-  })
+    if stake.holder == asker { continue }
+    prove stake.history == @history(stake.holder, access.item)
+    prove stake.share.is_covered(copies, at_risk)
+      == not @would_be_short(stake.holder, asker, access, target)
+    if blocker_in(stake, access, outlook, target) is some(blocker) { blockers.push(blocker) }
+  }
+
+  blockers
+}
+
+fn blocker_in(stake: Stake, access: Access, outlook: Outlook, target: Collection) -> Blocker? {
+  claim (result is not none)
+    == ((stake.share.known > 0 and not stake.share.is_covered(outlook.copies, outlook.at_risk))
+      or has_binding_lock(stake.history, access, target, outlook.is_asker_short))
+  claim if result is some(blocker) {
+    blocker.holder == stake.holder and is_among(blocker, stake.history, access.mode, true)
+  }
+
+  if stake.witness is some(witness)
+      and not stake.share.is_covered(outlook.copies, outlook.at_risk) {
+    found = clash(witness.mode, access.mode, is_same_item: true)
+      else panic("only a removal can leave another transaction short")
+    return Blocker { holder: stake.holder, step: witness.step, clash: found }
+  }
+
+  for lock in reverse stake.locks {
+    found = clash(lock.mode, access.mode, is_same_item: true) else continue
+    must_wait = match found {
+      :size | :presence | :copies | :order | :front | :emptiness => true
+      :added_copy => outlook.is_asker_short and stake.share.at_risk() > 0
+      :seen_copy => false  // The holder is covered.
+      :seen_front => target.order.get(1) != access.item
+    }
+
+    if must_wait {
+      return Blocker { holder: stake.holder, step: lock.step, clash: found }
+    }
+  }
+
+  none
 }
 
 fn Locks.on_other_items(self, asker: Str, access: Access) -> List<Blocker> {
+  claim every blocker in result {
+    blocker.holder != asker
+      and @is_real(blocker, access)
+      and @conflicts_elsewhere(blocker.holder, access)
+  }
+
+  claim every holder: Text {
+    if holder != asker and @conflicts_elsewhere(holder, access) {
+      any blocker in result { blocker.holder == holder }
+    }
+  }
+
   var blockers = List<Blocker>()
   for mode, holders in @samples {
-    found = clash(mode, access.mode, is_same_item: false) else continue
-    for holder, samples in holders {
-      if holder != asker
-          and samples.first_where(sample => sample.item != access.item) is some(other) {
-        blockers.push(Blocker { holder, step: other.step, clash: found })
+    invariant every holder: Text {
+      every done: Mode {
+        if holder != asker
+            and not _rest.has(done)
+            and clash(done, access.mode, false) is not none
+            and any sample in @samples_of(holder, done) { sample.item != access.item } {
+          any blocker in blockers { blocker.holder == holder }
+        }
       }
+    }
+
+    found = clash(mode, access.mode, is_same_item: false) else continue
+    blockers.append(sampled_blockers(holders, asker, access.item, found))
+  }
+
+  blockers
+}
+
+fn sampled_blockers(
+  holders: Map<Text, List<Sample>>,
+  asker: Str,
+  item: Str,
+  found: Clash,
+) -> List<Blocker> {
+  claim every blocker in result {
+    blocker.holder != asker
+      and blocker.clash == found
+      and holders.get(blocker.holder) is some(samples)
+      and any sample in samples { sample.item != item and sample.step == blocker.step }
+  }
+
+  claim every holder, samples in holders {
+    if holder != asker and any sample in samples { sample.item != item } {
+      any blocker in result { blocker.holder == holder }
+    }
+  }
+
+  var blockers = List<Blocker>()
+  for holder, samples in holders {
+    if holder != asker and samples.first_where(sample => sample.item != item) is some(other) {
+      blockers.push(Blocker { holder, step: other.step, clash: found })
     }
   }
 

@@ -46,3 +46,98 @@ pub spec fn have_one_each(stakes: [Stake]) -> Bool {
     every i in 0..j { stakes[i].holder != stakes[j].holder }
   }
 }
+
+pub spec fn Locks.added(self, holder: Text, item: Text) -> Int {
+  added_by(modes_of(@history(holder, item)))
+}
+
+pub spec fn Locks.known(self, holder: Text, item: Text) -> Int {
+  known_by(modes_of(@history(holder, item)))
+}
+
+// The most copies of an item that aborts could take away.
+pub spec fn Locks.at_risk(self, item: Text) -> Int {
+  @stakes(item).sum(stake => max(stake.share.added, 0))
+}
+
+// Who has to wait for whom, judged from every lock that's held, and not from the summaries.
+pub spec fn Locks.must_wait(
+  self,
+  asker: Text,
+  holder: Text,
+  access: Access,
+  target: Collection,
+) -> Bool {
+  holder != asker
+    and (@conflicts_elsewhere(holder, access) or @conflicts_on_item(asker, holder, access, target))
+}
+
+pub spec fn Locks.conflicts_elsewhere(self, holder: Text, access: Access) -> Bool {
+  any item: Text {
+    item != access.item
+      and any lock in @history(holder, item) { clash(lock.mode, access.mode, false) is not none }
+  }
+}
+
+pub spec fn Locks.conflicts_on_item(
+  self,
+  asker: Text,
+  holder: Text,
+  access: Access,
+  target: Collection,
+) -> Bool {
+  is_asker_short = @would_be_short(asker, asker, access, target)
+  (@known(holder, access.item) > 0 and @would_be_short(holder, asker, access, target))
+    or has_binding_lock(@history(holder, access.item), access, target, is_asker_short)
+}
+
+// True if one of a holder's locks on the access's item clashes with it, and no spare copy helps.
+pub spec fn has_binding_lock(
+  history: [Lock],
+  access: Access,
+  target: Collection,
+  is_asker_short: Bool,
+) -> Bool {
+  any mode: Mode {
+    is_in_force(history, mode) and match clash(mode, access.mode, true) {
+      none | some(:seen_copy) => false
+      some(:added_copy) => is_asker_short and added_by(modes_of(history)) > 0
+      some(:seen_front) => target.order.items().get(1) != access.item
+      some(_) => true
+    }
+  }
+}
+
+// True if, once the asker had made its access, aborts could leave `holder` without a copy that it
+// needs. The two may be the same.
+pub spec fn Locks.would_be_short(
+  self,
+  holder: Text,
+  asker: Text,
+  access: Access,
+  target: Collection,
+) -> Bool {
+  item = access.item
+  gain = gain_of(access.mode)
+  copies = target.tally.count(item) + gain
+  at_risk = @at_risk(item) - max(@added(asker, item), 0)
+  if holder == asker {
+    return copies - at_risk < max(@known(asker, item), Int(needs_copy(access.mode))) + gain
+  }
+
+  others_at_risk = at_risk + max(@added(asker, item) + gain, 0) - max(@added(holder, item), 0)
+  copies - others_at_risk < @known(holder, item)
+}
+
+// True if the blocker names a lock that's held, and the way in which that clashes with the access.
+pub spec fn Locks.is_real(self, blocker: Blocker, access: Access) -> Bool {
+  any item: Text {
+    is_among(blocker, @history(blocker.holder, item), access.mode, item == access.item)
+  }
+}
+
+spec fn is_among(blocker: Blocker, history: [Lock], mode: Mode, is_same_item: Bool) -> Bool {
+  any lock in history {
+    lock.step == blocker.step and clash(lock.mode, mode, is_same_item) == blocker.clash
+  }
+}
