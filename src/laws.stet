@@ -4,7 +4,7 @@ import ./collection { Collection, change_for, hold_the_same }
 import ./conflict { access_of, clash }
 import ./operation { Answer, Operation, supports }
 
-fn perform(edit target: Collection, operation: Operation) -> Answer {
+pub fn perform(edit target: Collection, operation: Operation) -> Answer {
   answer = target.answer(operation)
   if change_for(target.kind, operation, answer) is some(change) { target.apply(change) }
   answer

@@ -80,6 +80,12 @@ pub fn Locks.acquire(edit self, holder: Str, access: Access, step: Size) {
     }
   }
 
+  claim every item: Text {
+    added = (old self).added(holder, item)
+    gain = if item == access.item { gain_of(access.mode) } else { 0 }
+    @at_risk(item) == (old self).at_risk(item) - max(added, 0) + max(added + gain, 0)
+  }
+
   proof history_after_acquire(@held, Held {
     holder,
     item: access.item,
@@ -110,6 +116,17 @@ pub fn Locks.release(edit self, holder: Str) {
     every item: Text {
       @history(other, item) == if other == holder { [] } else { (old self).history(other, item) }
     }
+  }
+
+  claim every item: Text {
+    @at_risk(item) == (old self).at_risk(item) - max((old self).added(holder, item), 0)
+  }
+
+  prove every item: Text {
+    risk_in(@stakes(item).filter(stake => stake.holder != holder))
+      == @at_risk(item) - max(@added(holder, item), 0)
+  } by {
+    risk_without(@stakes(item), holder, @added(holder, item))
   }
 
   items = @items_by_holder.swap_remove(holder) else return

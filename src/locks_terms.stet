@@ -56,8 +56,19 @@ pub spec fn Locks.known(self, holder: Text, item: Text) -> Int {
 }
 
 // The most copies of an item that aborts could take away.
-pub spec fn Locks.at_risk(self, item: Text) -> Int {
-  @stakes(item).sum(stake => max(stake.share.added, 0))
+pub spec fn Locks.at_risk(self, item: Text) -> Int { risk_in(@stakes(item)) }
+
+pub spec fn risk_in(stakes: [Stake]) -> Int { stakes.sum(stake => max(stake.share.added, 0)) }
+
+pub proof fn risk_without(stakes: [Stake], holder: Text, added: Int) {
+  require have_one_each(stakes)
+  require every stake in stakes { stake.holder != holder or stake.share.added == added }
+  require added == 0 or any stake in stakes { stake.holder == holder }
+  claim risk_in(stakes.filter(stake => stake.holder != holder)) == risk_in(stakes) - max(added, 0)
+
+  if stakes.last() is some(last) {
+    risk_without(stakes[..stakes.size - 1], holder, if last.holder == holder { 0 } else { added })
+  }
 }
 
 // Who has to wait for whom, judged from every lock that's held, and not from the summaries.
