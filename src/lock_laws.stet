@@ -1,14 +1,14 @@
 // The proof that the lock table never lets a transaction rely on a copy that could vanish. Nothing
 // here runs.
 import ./collection { Collection }
-import ./conflict { access_of }
+import ./conflict { Access, access_of, clash, may_affect }
 import ./escrow {
   Outcome, covered_whatever_happens, finds_copies, gain_of, known_is_exact, needs_copy, Share,
 }
 import ./laws { perform }
 import ./locks { Locks, risk_in, risk_without }
 import ./operation { Operation, supports }
-import ./stake { modes_of }
+import ./stake { Lock, is_in_force, modes_of }
 
 // True if every transaction is covered, when there are this many copies of the item.
 spec fn is_safe(table: Locks, item: Text, copies: Int) -> Bool {
@@ -128,4 +128,67 @@ pub fn ending_keeps_it_safe(
   proof_only(
     is_safe(released, item, copies) and is_safe(released, item, copies - table.added(holder, item))
   )
+}
+
+// A waiter that `may_affect` skips would make the same access if it were tried again, and would
+// have to wait for just the same transactions.
+pub fn skipped_waiter_is_unaffected(
+  table: Locks,
+  start: Collection,
+  runner: Text,
+  done: Operation,
+  step: Size,
+  waiter: Text,
+  waiting: Operation,
+  holder: Text,
+) -> ProofOnly<Bool> {
+  require supports(start.kind, done.verb), supports(start.kind, waiting.verb)
+  claim result
+
+  asked = access_of(start.kind, waiting, start.answer(waiting))
+  var changed = copy start, granted = copy table
+  access = access_of(start.kind, done, perform(edit changed, done))
+  if may_affect(access, asked) { return proof_only(true) }
+
+  granted.acquire(runner, access, step)
+  asked_again = access_of(start.kind, waiting, changed.answer(waiting))
+  prove asked_again == asked
+  prove changed.tally.count(asked.item) == start.tally.count(asked.item)
+  prove if asked.mode is :took {
+    (changed.order.items().get(1) == asked.item) == (start.order.items().get(1) == asked.item)
+  }
+
+  prove granted.history(holder, asked.item) == table.history(holder, asked.item)
+  prove granted.history(waiter, asked.item) == table.history(waiter, asked.item)
+  prove granted.at_risk(asked.item) == table.at_risk(asked.item)
+  prove granted.conflicts_elsewhere(holder, asked) == table.conflicts_elsewhere(holder, asked)
+  prove granted.conflicts_on_item(waiter, holder, asked, changed)
+    == table.conflicts_on_item(waiter, holder, asked, start)
+  proof_only(
+    asked_again == asked
+      and granted.must_wait(waiter, holder, asked, changed)
+        == table.must_wait(waiter, holder, asked, start)
+  )
+}
+
+// Two transactions never both hold takes of different items from a queue, which is what
+// recovery_laws.stet needs. Nor do they hold any other two locks that clash outright.
+pub proof fn outright_clash_always_waits(
+  table: Locks,
+  asker: Text,
+  access: Access,
+  target: Collection,
+  holder: Text,
+  item: Text,
+  lock: Lock,
+) {
+  require holder != asker and any held in table.history(holder, item) { held == lock }
+  require clash(lock.mode, access.mode, item == access.item)
+    is some(:size | :presence | :copies | :order | :front | :emptiness)
+
+  claim if table.blockers(asker, access, target) returns blockers { not blockers.is_empty() }
+
+  prove is_in_force(table.history(holder, item), lock.mode)
+    or (lock.mode is :saw_first and is_in_force(table.history(holder, item), :took))
+  prove table.must_wait(asker, holder, access, target)
 }

@@ -41,6 +41,10 @@ pub spec fn is_in_force(history: [Lock], mode: Mode) -> Bool {
     any lock in history { lock.mode == mode }
   }
 
+  claim if not result and any lock in history { lock.mode == mode } {
+    any lock in history { lock.mode is :took }
+  }
+
   last = history.last() else return false
   if mode is :saw_first and last.mode is :took { return false }
   last.mode == mode or is_in_force(history[..history.size - 1], mode)
