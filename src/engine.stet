@@ -47,17 +47,41 @@ pub type Engine {
   waiters: Map<Text, Map<Text, Access>> = Map(),  // by collection, longest wait first
   unsettled: Deque<Text> = Deque(),  // collections whose waiters have to be tried again
   suspects: Deque<Text> = Deque(),  // transactions whose wait may have closed a cycle
-  records: List<Record> = [],
+  pub readonly records: List<Record> = [],  // those that haven't been taken yet
   events: List<Event> = [],
+  // The database as it was when records were last taken.
+  pub readonly taken: ProofOnly<Database>,
+}
+  // The records are all that has happened to the database since then.
+  claim replayed(@taken, @records) is some(database) and identical(database, @database)
+  claim every method except [take_records] {
+    identical(@taken, old @taken) and (old @records).is_prefix_of(@records)
+  }
+
+pub spec fn replayed(start: Database, records: [Record]) -> Database? {
+  last = records.last() else return start
+  applied(try replayed(start, records[..records.size - 1]), last)
+}
+
+fn applied(start: Database, record: Record) -> Database? {
+  var database = copy start
+  database.apply(record) catch _ { return none }
+  database
 }
 
 pub fn Engine.new(take database: Database) -> Engine {
   require database.unfinished.is_empty()
 
-  Engine { database }
+  Engine { taken: proof_only(database), database }
 }
 
-pub fn Engine.take_records(edit self) -> List<Record> { replace(edit @records, []) }
+pub fn Engine.take_records(edit self) -> List<Record> {
+  claim result == old @records and @records.is_empty() and identical(@database, old @database)
+
+  @taken = proof_only(@database)
+  replace(edit @records, [])
+}
+
 pub fn Engine.take_events(edit self) -> List<Event> { replace(edit @events, []) }
 
 pub fn Engine.is_unfinished(self, name: Str) -> Bool { @transactions.has(name) }
@@ -92,6 +116,11 @@ pub fn Engine.perform(edit self, name: Str, request: Request) {
 pub fn Engine.commit(edit self, name: Str) {
   require @is_unfinished(name), not @is_waiting(name)
 
+  // A commit of any changes is logged, ahead of whatever it lets through.
+  claim if (old @database).unfinished.has(name) {
+    @records.get(old @records.size) == :committed(name)
+  }
+
   if @database.unfinished.has(name) { @log(:committed(name)) }
   @events.push(:committed(name))
   @release(name)
@@ -111,6 +140,8 @@ pub fn Engine.abort_all(edit self) {
 }
 
 fn Engine.log(edit self, take record: Record) {
+  claim @records == old @records + [old record] and @events == old @events
+
   @database.apply(record) catch _ {
     panic("the locks let a change or its inverse become impossible")
   }
@@ -133,6 +164,18 @@ fn Engine.attempt(edit self, name: Str, request: Request) {
 }
 
 fn Engine.run(edit self, name: Str, take step: Step, access: Access) {
+  // An answer is reported together with the record of its change, which has the right inverse.
+  claim @events == old @events + [:answered(name, old step)]
+  claim {
+    request = (old step).request
+    kind = (old @database).collections[request.collection].kind
+    match change_for(kind, request.operation, (old step).answer) {
+      some(change) =>
+        @records == old @records + [:changed(name, request.collection, change, change.inverse())]
+      none => @records == old @records
+    }
+  }
+
   @stop_waiting(name)
 
   collection = step.request.collection

@@ -81,3 +81,13 @@ fn read_frame(log: [u8], salt: [u8], edit offset: Int) -> List<Record>? {
   offset += header_size + payload.size
   batch.records
 }
+
+// A frame reads back as the records that it was made of, whatever is around it. This never runs.
+pub fn frame_reads_back(salt: [u8], earlier: [u8], records: List<Record>, later: [u8]) -> Bool {
+  claim succeeds and result
+
+  frame = encode_frame(salt, earlier.size, records)
+  var offset = earlier.size
+  read_frame(concat([earlier, frame, later]), salt, edit offset) == records
+    and offset == earlier.size + frame.size
+}

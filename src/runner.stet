@@ -2,6 +2,7 @@
 import io
 import streams
 import system
+import ./engine { Engine }
 import ./report
 import ./script { ScriptError }
 import ./session { Session }
@@ -10,6 +11,12 @@ import ./store { Store }
 pub type Ending = completed | forced_abort | crashed | mistake(line_number: Int, message: Text)
 
 pub fn run(folder: Path, take input: io.Reader) -> Ending {
+  // The claims of these two cover the whole run, as there's no way round them.
+  claim never uses Stdout except [publish]
+  claim never uses Engine.take_records except [publish]
+  claim never uses Store.append except [publish]
+  claim never uses Store.checkpoint except [checkpoint]
+
   (opened, recovery) = store.open(folder)
   var disk = opened
   for line in report.recovery_lines(recovery) { io.print_error(line) }
@@ -26,7 +33,7 @@ pub fn run(folder: Path, take input: io.Reader) -> Ending {
 
   // A log that's only a checkpoint has no end that could pass for torn, so all damage to it shows.
   if disk.bytes_since_checkpoint() > 0 {
-    disk.checkpoint(session.engine.database) catch e {
+    checkpoint(session, edit disk) catch e {
       io.print_error("commute: all is saved, but the log couldn't be compacted: {e}")
     }
   }
@@ -67,7 +74,7 @@ fn execute(line_number: Int, line: [u8], edit session: Session, edit disk: Store
     :in_transaction(name, command) => session.submit(line_number, name, command)
     :checkpoint => {
       publish(edit session, edit disk)
-      disk.checkpoint(session.engine.database)
+      checkpoint(session, edit disk)
     }
     :crash => return :crashed
   }
@@ -76,10 +83,25 @@ fn execute(line_number: Int, line: [u8], edit session: Session, edit disk: Store
 }
 
 fn publish(edit session: Session, edit disk: Store) {
-  // Nobody is told of a commit until it's on disk.
-  claim before io.write_stdout(_) { Store.append returned _ }
+  // Nobody is told anything until every record that the engine has made so far is on disk.
+  claim before io.write_stdout(text) {
+    text == (old session).output.bytes
+      and last Store.append(_, records) returned _
+      and records == (old session).engine.records
+  }
+
+  // They're appended once.
+  claim Store.append.calls.size <= 1
+  claim if succeeds { session.engine.records.is_empty() }
 
   disk.append(session.take_records())
   io.write_stdout(session.take_output())
-  if disk.is_checkpoint_due() { disk.checkpoint(session.engine.database) }
+  if disk.is_checkpoint_due() { checkpoint(session, edit disk) }
+}
+
+fn checkpoint(session: Session, edit disk: Store) {
+  // A record that was appended after a checkpoint that includes it would be replayed twice.
+  proved require session.engine.records.is_empty()
+
+  disk.checkpoint(session.engine.database)
 }

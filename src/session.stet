@@ -17,7 +17,7 @@ pub type Session {
   begun: Set<Text> = Set(),
   backlogs: Map<Text, Deque<Line>> = Map(),
   ready: Deque<Text> = Deque(),  // clients that may be able to go on with their backlogs
-  output: Text = "",
+  pub readonly output: Text = "",
 }
 
 pub fn Session.new(take database: Database) -> Session { Session { engine: Engine(database) } }

@@ -91,6 +91,16 @@ pub fn Store.append(edit self, take records: List<Record>) {
     after io.File.write_at(_, _, _) returned _ { io.File.sync returned _ }
   }
 
+  // What's written is the frame of just these records, at the end of the log, which moves past it.
+  claim before io.File.write_at(_, at, frame) {
+    at == old @log.size and frame == log_format.encode_frame(old @log.salt, at, old records)
+  }
+
+  claim if succeeds {
+    @log.salt == old @log.salt
+      and every io.File.write_at(_, at, frame) returned _ { @log.size == at + frame.size }
+  }
+
   if records.is_empty() { return }
 
   frame = log_format.encode_frame(@log.salt, @log.size, records)
