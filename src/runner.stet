@@ -17,6 +17,9 @@ pub fn run(folder: Path, take input: io.Reader) -> Ending {
   claim never uses Store.append except [publish]
   claim never uses Store.checkpoint except [checkpoint]
 
+  // After a failure the open file may have a torn end, or no longer be the log.
+  claim before Store.append(_, _) { Store.append never failed and Store.checkpoint never failed }
+
   (opened, recovery) = store.open(folder)
   var disk = opened
   for line in report.recovery_lines(recovery) { io.print_error(line) }
