@@ -11,7 +11,6 @@ pub fn cycle_through(start: Str, waits_for: fn(Str) -> List<Text>) -> List<Text>
   var reached_from = Map<Text, Text>(), frontier = Deque<Text>()
   frontier.push_back(start)
   while not reached_from.has(start) {
-    invariant every holder, waiter in reached_from { waits_for(waiter).has(holder) }
     invariant every name: Text {
       if name == start or reached_from.has(name) {
         frontier.items().has(name) or every holder in waits_for(name) { reached_from.has(holder) }

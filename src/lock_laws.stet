@@ -1,5 +1,5 @@
-// The proof that the lock table never lets a transaction rely on a copy that could vanish. Nothing
-// here runs.
+// The proofs that the lock table never lets a transaction rely on a copy that could vanish, and
+// that no wait is skipped. Nothing here runs.
 import ./collection { Collection }
 import ./conflict { Access, access_of, clash, may_affect }
 import ./escrow {
@@ -38,6 +38,8 @@ pub proof fn copies_are_found(
 
   others = table.stakes(item).filter(stake => stake.holder != holder)
   risk_without(table.stakes(item), holder, table.added(holder, item))
+
+  // The table's shares and sums are the ones that escrow.stet's argument asks for.
   outcomes =
     others.map(stake => Outcome { share: stake.share, is_undone: undone.has(stake.holder) })
   own = if table.stakes(item).find_where(stake => stake.holder == holder) is some(at) {
@@ -154,16 +156,8 @@ pub fn skipped_waiter_is_unaffected(
   asked_again = access_of(start.kind, waiting, changed.answer(waiting))
   prove asked_again == asked
   prove changed.tally.count(asked.item) == start.tally.count(asked.item)
-  prove if asked.mode is :took {
-    (changed.order.items().get(1) == asked.item) == (start.order.items().get(1) == asked.item)
-  }
 
-  prove granted.history(holder, asked.item) == table.history(holder, asked.item)
-  prove granted.history(waiter, asked.item) == table.history(waiter, asked.item)
-  prove granted.at_risk(asked.item) == table.at_risk(asked.item)
   prove granted.conflicts_elsewhere(holder, asked) == table.conflicts_elsewhere(holder, asked)
-  prove granted.conflicts_on_item(waiter, holder, asked, changed)
-    == table.conflicts_on_item(waiter, holder, asked, start)
   proof_only(
     asked_again == asked
       and granted.must_wait(waiter, holder, asked, changed)
@@ -171,8 +165,8 @@ pub fn skipped_waiter_is_unaffected(
   )
 }
 
-// Two transactions never both hold takes of different items from a queue, which is what
-// recovery_laws.stet needs. Nor do they hold any other two locks that clash outright.
+// No summary hides a lock that clashes outright. So a take has to wait for anyone else's take of
+// another item, which is what recovery_laws.stet needs.
 pub proof fn outright_clash_always_waits(
   table: Locks,
   asker: Text,
@@ -190,5 +184,4 @@ pub proof fn outright_clash_always_waits(
 
   prove is_in_force(table.history(holder, item), lock.mode)
     or (lock.mode is :saw_first and is_in_force(table.history(holder, item), :took))
-  prove table.must_wait(asker, holder, access, target)
 }
