@@ -79,7 +79,10 @@ together share one sync. An operation costs more with each open transaction on i
 with each waiter on its collections, which begins to show at some thousands of them.
 
 ## What's proved, and what's tested
-Proved, for every collection and every pair of operations (src/laws.stet, src/collection.stet):
+Each part below is proved by itself, for calls that return. That the engine fits them together, so
+that the rules hold for whole transactions, is only tested.
+
+**Pairs of operations** (src/laws.stet, src/collection.stet)
 - The conflict tables are exact for two operations in a row. A pair is judged to commute, outright
   or given a spare copy, just when the other order gives the same answers and state.
 - An inverse can follow its change, and puts the collection back as it was. If one commuting
@@ -87,18 +90,52 @@ Proved, for every collection and every pair of operations (src/laws.stet, src/co
 - A change adds or removes one copy of its own item, and disturbs nothing else. A set never holds an
   item twice.
 
-Also proved:
-- The sum that decides whether a copy is spare is safe whichever other transactions abort
-  (src/escrow.stet). Keeping the numbers that go into it is only tested.
-- A run prints a batch of answers only after appending to the log has succeeded, and an append of any
-  records succeeds only after a write and then a sync. That those are the right bytes is only tested.
+**Waits** (src/locks.stet, src/lock_laws.stet, src/deadlock.stet)
+- The lock table's summaries find the holders that a search of every lock would (`must_wait` in
+  src/locks_terms.stet), except that a wait for the front of a queue names only those in the way of
+  that. A lock that clashes outright always causes a wait, and the operation that's blamed is an
+  unfinished one that clashes in the way that's stated.
+- Whichever other transactions abort, each one still has the copies that it has seen or removed. An
+  operation that has no blockers keeps that true, and so does a commit or an abort.
+- A waiter that `may_affect` skips would have to wait for just the same transactions.
+- The search for a deadlock finds a cycle of recorded waits just when its transaction is on one.
+- Only tested: that the engine gives the table its transactions' operations, releases them, and keeps
+  the recorded waits up to date; that a wait for a spare copy is really needed; and that it's safe
+  for a take to end its own transaction's earlier `first`.
 
-Only tested:
-- The rules for whole transactions: answers match commit order, an undo disturbs nobody, each wait is
-  needed and blames the right operation, and deadlocks end. src/schedules.tests checks these against a
-  serial model after every move, in every schedule of three operations by two transactions on a few
-  small collections, and in 5,000 random schedules of four transactions.
-- Durability and recovery, under simulated kills, power cuts and disk failures, and a real kill.
-- Detecting damage, reading scripts, and the output.
+**Aborts and recovery** (src/database.stet, src/recovery_laws.stet)
+- An abort takes back all of its transaction's changes, and nobody else's. What it took from a queue
+  returns to the front in order, and what it added leaves the back. It's refused only if an inverse
+  has nothing to work on.
+- Recovery leaves nothing unfinished, and just the committed number of copies of each item. Aborts
+  in any order leave those numbers.
+- Two transactions can be undone in either order, with the same queues too, if both orders go through
+  and they didn't take different items from one queue, which the lock table makes them wait to do.
+- A checkpoint's records are never refused, and rebuild the same collections and inverses.
+- Only tested: that the locks keep every inverse possible, so that aborts and recovery do go through,
+  and that a recovered queue is in commit order.
+
+**The log** (src/engine.stet, src/runner.stet, src/store.stet, src/log_format.stet)
+- The engine's records add up to its database. This assumes that replaying a record returns. An
+  answer comes with the record of its change, and a commit of any changes is logged.
+- A run prints nothing on standard output until all the records so far have been appended. An append
+  writes the frame of just those records at the end of the log, and then syncs it.
+- A run takes a checkpoint only when no records are waiting to be appended, and appends nothing after
+  an append or a checkpoint has failed.
+- A frame reads back as the records that it was made of.
+- Only tested: opening a store, replacing its log, finding the frames in it, telling damage from a
+  torn write, reading scripts, and the words that are printed.
+
+**Tests**
+- src/schedules.tests checks the engine against a serial model after every move: answers match every
+  commit order, an undo disturbs nobody, each wait is needed and explained, each wait in a deadlock
+  still holds, and no deadlock is left. It runs every schedule of three operations by two
+  transactions on a few small collections, and 8,000 random schedules of four transactions, with up
+  to five items and three collections of a kind.
+- src/main.tests runs 1,200 random scripts through the whole program. It compares the printed answers,
+  those of held-back lines included, and the reopened store with the model.
+- It also tries simulated kills, power cuts and disk failures, mostly one at a time, on a fixed
+  script, on six random ones, and on the checkpoint that a growing log sets off. test/large.sh has a
+  real kill.
 
 Checked on every call: a change or an inverse is only applied to a collection that it fits.
