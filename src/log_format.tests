@@ -43,3 +43,13 @@ test "any records read back" (first: List<Record>, second: List<Record>) {
   start = encode_start(salt, first)
   expect decode(start + encode_frame(salt, start.size, second)).records == first + second
 }
+
+test "zeros in place of the last write are a torn write, even where their checksum is right" {
+  // Every salt has an offset in the first 4 GiB where that's so.
+  unlucky = concat(["salt", [0xd1, 0x01, 0x70, 0xf6]])
+  expect header_checksum(unlucky, 1000, [0; 12]) == 0
+
+  var log = encode_start(unlucky, records)
+  log.grow_by(4096, 0)
+  expect decode(log).records == records and decode(log).torn_size == 4096
+}
