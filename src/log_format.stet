@@ -58,6 +58,11 @@ fn payload_at(log: [u8], salt: [u8], offset: Size) -> [u8]? {
 }
 
 pub fn decode(log: [u8]) -> Contents {
+  // Zeros after the last frame, which a power cut can leave, are never taken for damage.
+  claim if fails Damage.bad_frame(at) {
+    at == magic.size + salt_size or any later in at..log.size { log.get(later) != 0 }
+  }
+
   if not log.starts_with(magic) { fail Damage.not_a_log }
   var offset = magic.size + salt_size
   salt = log.slice(magic.size, offset) else fail Damage.not_a_log
