@@ -53,6 +53,7 @@ fn payload_at(log: [u8], salt: [u8], offset: Size) -> [u8]? {
   if header.le32(12) != header_checksum(salt, offset, header[..12]) { return none }
 
   size = try Size.of(try header.le64(0))
+  if size == 0 { return none }  // At some offsets, zeros have the checksums of an empty frame.
   payload = try log[offset + header_size..].slice(0, size)
   if header.le32(8) == crc32c(0, payload) { payload } else { none }
 }
