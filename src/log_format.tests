@@ -53,3 +53,10 @@ test "zeros in place of the last write are a torn write, even where their checks
   log.grow_by(4096, 0)
   expect decode(log).records == records and decode(log).torn_size == 4096
 }
+
+test "a torn write doesn't hide damage to the frame before it" {
+  var log = log_of(3)
+  log.pop()
+  log[each(log_of(1).size..log_of(2).size)] ^= 1
+  expect decode(log) fails Damage.bad_frame(_)
+}

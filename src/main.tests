@@ -76,6 +76,34 @@ test "a closed store with any byte changed or cut off is refused, and left alone
   })
 }
 
+test "after a kill, a log with its last commits wiped is refused, and left alone" with scenarios {
+  command = each("show db", "run db", "log db")
+  with_store(() => {
+    checkpoint_end = read_file_bytes("db/log")?.size else panic("there's no log")
+    process = start_command("run db")
+    for item in ["b", "c", "d"] {
+      process.type_text("t: begin\nt: add q {item}\nt: commit\n")
+      wait(1s)
+    }
+
+    expect process.stdout().count("t: committed") == 3
+    process.signal(:kill)
+    _ = process.wait_for_exit(1s)
+
+    // The damage begins inside the first of the three writes, after its header.
+    var log = read_file_bytes("db/log") else panic("there's no log")
+    for at in checkpoint_end + 20..log.size { log[at] = 0 }
+    write_file("db/log", log)
+
+    expect run_command(command) == CommandResult {
+      exit_code: 3,
+      stderr: "commute: the store is damaged: its log can't be read from byte {checkpoint_end}\n",
+    }
+
+    expect read_file_bytes("db/log") == log
+  })
+}
+
 test "show sorts sets and bags, and keeps a queue's order" with scenarios {
   with_store(() => {
     var text = "create set s\ncreate bag b\nt: begin\n"
