@@ -60,3 +60,30 @@ test "a torn write doesn't hide damage to the frame before it" {
   log[each(log_of(1).size..log_of(2).size)] ^= 1
   expect decode(log) fails Damage.bad_frame(_)
 }
+
+test "any damage to the last write is dropped, and any before it is refused if a header is left" {
+  original = log_of(3)
+  (middle, last) = (log_of(1).size, log_of(2).size)
+  filler: u8 = each(0, 0xff)
+  size = each(last + 1..=original.size)
+  for from in middle..size {
+    var log = copy original[..size]
+    for at in from..size {
+      log[at] = filler
+      if log == original { continue }
+
+      has_header = [middle, last].any(start => {
+        log[start..].starts_with(original[start..start + header_size])
+      })
+
+      if log[..last] == original[..last] {
+        expect decode(log).records == records[..2] and decode(log).torn_size == size - last
+      } else if has_header {
+        expect decode(log) fails Damage.bad_frame(_)
+      } else {
+        // One torn write could have left these same bytes.
+        expect decode(log).records == records[..1] and decode(log).torn_size == size - middle
+      }
+    }
+  }
+}
