@@ -30,5 +30,7 @@
 - A commit that wasn't reported before a crash or a disk failure may or may not have happened, but
   never in part.
 - A command doesn't wait for a store that a run is using. It's refused at once.
-- In a log that a crash left, damage that reaches the end can't be told from an unfinished write, and
-  is reported and dropped as one. Any other damage makes every command refuse the store.
+- In a log that a crash or a failed run left, damage to the last write can't be told from an
+  unfinished one, and is reported and dropped as one. So is damage that reaches the end and leaves
+  none of its writes' headers. Such a log that's cut short is read as far as it goes. Any other damage
+  makes every command refuse the store.

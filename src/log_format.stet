@@ -47,15 +47,34 @@ fn header_checksum(salt: [u8], offset: Size, fields: [u8]) -> u32 {
   crc32c(crc32c(crc32c(0, salt), u64(offset).le_bytes()), fields)
 }
 
-// Returns none unless a whole and undamaged frame begins at `offset`.
-fn payload_at(log: [u8], salt: [u8], offset: Size) -> [u8]? {
+// Returns none unless an undamaged header begins at `offset`.
+fn payload_size_at(log: [u8], salt: [u8], offset: Size) -> Size? {
   header = try log.slice(offset, offset + header_size)
   if header.le32(12) != header_checksum(salt, offset, header[..12]) { return none }
 
   size = try Size.of(try header.le64(0))
   if size == 0 { return none }  // At some offsets, zeros have the checksums of an empty frame.
+  size
+}
+
+// Returns none unless a whole and undamaged frame begins at `offset`.
+fn payload_at(log: [u8], salt: [u8], offset: Size) -> [u8]? {
+  size = try payload_size_at(log, salt, offset)
   payload = try log[offset + header_size..].slice(0, size)
-  if header.le32(8) == crc32c(0, payload) { payload } else { none }
+  if log.le32(offset + 8) == crc32c(0, payload) { payload } else { none }
+}
+
+// True if a header shows that more was written after the unreadable frame at `offset`.
+fn has_later_write(log: [u8], salt: [u8], offset: Size) -> Bool {
+  if payload_size_at(log, salt, offset) is some(size) {
+    return offset + header_size + size < log.size
+  }
+
+  for later in offset + 1..log.size {
+    if payload_size_at(log, salt, later) is not none { return true }
+  }
+
+  false
 }
 
 pub fn decode(log: [u8]) -> Contents {
@@ -74,9 +93,7 @@ pub fn decode(log: [u8]) -> Contents {
   while read_frame(log, salt, edit offset) is some(more) { records.append(more) }
 
   // Each frame is synced before the next is written, so a crash can only tear the last.
-  for later in offset + 1..log.size {
-    if payload_at(log, salt, later) is not none { fail Damage.bad_frame(offset) }
-  }
+  if has_later_write(log, salt, offset) { fail Damage.bad_frame(offset) }
 
   Contents { records, salt, checkpoint_end, size: log.size, torn_size: log.size - offset }
 }
