@@ -83,3 +83,29 @@ test "a cycle through a lock that was taken during the wait is found" {
   expect engine.ask("cy", :contains, "red") == "cy no, bob waits for cy"
   expect engine.ask("cy", :add, "blue") == "cy waits for ann bob, cy deadlocked in cy bob cy"
 }
+
+test "a wait that only gains a holder outside the cycle isn't the one that closes it" {
+  var engine = started(:bag)
+  engine.begin("dan")
+  _ = engine.ask("dan", :add, "nut")
+  engine.commit("dan")
+  engine.begin("dan")
+  _ = engine.ask("ann", :remove, "nut")
+  engine.begin("eve")
+  expect engine.ask("eve", :count, "nut") == "eve waits for ann"
+  _ = engine.ask("bob", :add, "bolt")
+  _ = engine.ask("dan", :add, "nut")
+  _ = engine.ask("dan", :contains, "pin")
+  expect engine.ask("cy", :add, "pin") == "cy waits for dan"
+  for name in each(["ann", "bob"], ["bob", "ann"]) {
+    if name == "ann" {
+      expect engine.ask("ann", :size) == "ann waits for bob dan"
+    } else {
+      expect engine.ask("bob", :contains, "nut") == "bob waits for dan"
+    }
+  }
+
+  // This makes ann wait for cy too, and bob for ann.
+  engine.abort("dan")
+  expect engine.news().ends_with("bob deadlocked in bob ann bob")
+}
