@@ -11,8 +11,11 @@ import ./workload { Workload }
 
 type Move = perform(collection: Text, Operation) | commit | abort
 
-// `reasons` has the latest that was reported for each holder, until that holder ends.
-data Waiter { request: Request, reasons: Map<Text, Reason> = Map() }
+// The latest reason to wait for one holder, and the first and last reports that named that holder.
+data Told { reason: Reason, first_report: Int, last_report: Int }
+
+// `reasons` has each holder that was reported, until that holder ends.
+data Waiter { request: Request, reasons: Map<Text, Told> = Map() }
 
 // The engine, and what its events have said so far.
 data Referee {
@@ -22,6 +25,7 @@ data Referee {
   waiters: Map<Text, Waiter> = Map(),
   replayed: Database = Database(),  // from the records alone
   move_count: Int = 0,
+  report_count: Int = 0,  // of waits
 }
 
 fn Referee.new(start: Map<Text, Listing>) -> Referee {
@@ -70,7 +74,11 @@ fn Referee.follow_events(edit self) {
       :waiting(name, step, reasons) => {
         for reason in reasons { @check_reason(name, step.request, reason) }
         edit waiter = @waiters.get_or_insert(name, Waiter { request: step.request })
-        for reason in reasons { waiter.reasons[reason.holder] = reason }
+        @report_count += 1
+        for reason in reasons {
+          first_report = waiter.reasons.get(reason.holder)?.first_report else @report_count
+          waiter.reasons[reason.holder] = Told { reason, first_report, last_report: @report_count }
+        }
       }
       :committed(name) => {
         @committed = @committed.after(@steps[name])
@@ -136,10 +144,14 @@ fn Referee.check_reason(self, name: Str, request: Request, reason: Reason) {
   )
 }
 
-// Every wait in a deadlock's cycle is one that still holds.
+// Every wait in a deadlock's cycle is one that still holds, and none began after the victim's.
 fn Referee.check_cycle(self, victim: Str, cycle: [Text]) {
   expect cycle.size > 2 and cycle.first() == victim and cycle.last() == victim
-  for at in 1..cycle.size { expect @holders_now(cycle[at - 1]).has(cycle[at]) }
+  closing = @waiters[victim].reasons[cycle[1]]
+  for at in 1..cycle.size {
+    expect @holders_now(cycle[at - 1]).has(cycle[at])
+    expect @waiters[cycle[at - 1]].reasons[cycle[at]].first_report <= closing.last_report
+  }
 }
 
 // Nobody is left waiting who could go on, and no deadlock is left standing.
@@ -173,7 +185,7 @@ fn Referee.holders_now(self, name: Str) -> List<Text> {
   for holder in holders {
     expect waiter.reasons.get(holder) is some(told)
       and @accesses(holder, collection)
-        .any(held => clash(held.mode, asked.mode, held.item == asked.item) == told.clash)
+        .any(held => clash(held.mode, asked.mode, held.item == asked.item) == told.reason.clash)
     expect @must_wait(name, waiter.request, holder, _ => true)
   }
 
