@@ -27,6 +27,7 @@
 - Of the waiters on a collection, the one that has waited longest is tried first. A wait is explained
   again whenever it gets a new holder or a new reason.
 - A cycle of waits counts as a deadlock even if some other transaction's commit might yet break it.
+- If one line makes several of a cycle's waits begin, the one that's printed last closes it.
 - A commit that wasn't reported before a crash or a disk failure may or may not have happened, but
   never in part.
 - A command doesn't wait for a store that a run is using. It's refused at once.

@@ -37,6 +37,9 @@ data Transaction {
   was_awaited: Bool = false,  // It can't be in a deadlock until it has been.
 }
 
+// A waiter that may have closed a cycle, by beginning to wait for these holders.
+data Suspect { name: Text, holders: Set<Text> }
+
 // What a request would come to if it ran now.
 data Trial { answer: Answer, access: Access, blockers: List<Blocker> }
 
@@ -46,7 +49,7 @@ pub type Engine {
   locks: Map<Text, Locks> = Map(),  // by collection
   waiters: Map<Text, Map<Text, Access>> = Map(),  // by collection, longest wait first
   unsettled: Deque<Text> = Deque(),  // collections whose waiters have to be tried again
-  suspects: Deque<Text> = Deque(),  // transactions whose wait may have closed a cycle
+  suspects: List<Suspect> = [],  // oldest first
   pub readonly records: List<Record> = [],  // those that haven't been taken yet
   events: List<Event> = [],
   // The database as it was when records were last taken.
@@ -207,7 +210,10 @@ fn Engine.wait(edit self, name: Str, take step: Step, trial: Trial) {
 
   @events.push(:waiting(name, step, unreported.map(blocker => @explain(blocker))))
   for blocker in unreported { @transactions[blocker.holder].was_awaited = true }
-  if @transactions[name].was_awaited { @suspects.push_back(name) }
+  if @transactions[name].was_awaited {
+    holders = Set.of(clashes_by_holder.keys().filter(holder => not reported.has(holder)))
+    @suspects.push(Suspect { name, holders })
+  }
 }
 
 fn Engine.explain(self, blocker: Blocker) -> Reason {
@@ -250,11 +256,21 @@ fn Engine.settle(edit self) {
   loop {
     while @unsettled.pop_front() is some(collection) { @retry_waiters(collection) }
 
-    suspect = @suspects.pop_front() else return
-    if cycle_through(suspect, name => @waits_for(name)) is some(cycle) {
-      @roll_back(suspect, :deadlock(cycle))
-    }
+    // A cycle is closed by the newest of its waits.
+    suspect = @suspects.pop() else return
+    if @cycle_closed_by(suspect) is some(cycle) { @roll_back(suspect.name, :deadlock(cycle)) }
   }
+}
+
+fn Engine.cycle_closed_by(self, suspect: Suspect) -> List<Text>? {
+  cycle_through(suspect.name, name => {
+    holders = @waits_for(name)
+    if name == suspect.name {
+      holders.filter(holder => suspect.holders.has(holder))
+    } else {
+      holders
+    }
+  })
 }
 
 fn Engine.retry_waiters(edit self, collection: Str) {
