@@ -167,6 +167,13 @@ pub fn Locks.blockers(self, asker: Str, access: Access, target: Collection) -> L
     }
   }
 
+  // Such a wait names everyone who took another item.
+  claim every holder: Text {
+    if holder != asker and @is_ahead_of(holder, access) {
+      any blocker in result { blocker.holder == holder and blocker.clash is :front }
+    }
+  }
+
   on_other_items = @on_other_items(asker, access)
 
   // While the front of a queue is in doubt, the access may turn out to be of another item.
@@ -287,15 +294,21 @@ fn Locks.on_other_items(self, asker: Str, access: Access) -> List<Blocker> {
     }
   }
 
+  claim every holder: Text {
+    if holder != asker and @is_ahead_of(holder, access) {
+      any blocker in result { blocker.holder == holder and blocker.clash is :front }
+    }
+  }
+
   var blockers = List<Blocker>()
   for mode, holders in @samples {
     invariant every holder: Text {
       every done: Mode {
         if holder != asker
             and not _rest.has(done)
-            and clash(done, access.mode, false) is not none
+            and clash(done, access.mode, false) is some(way)
             and any sample in @samples_of(holder, done) { sample.item != access.item } {
-          any blocker in blockers { blocker.holder == holder }
+          any blocker in blockers { blocker.holder == holder and blocker.clash == way }
         }
       }
     }

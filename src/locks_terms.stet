@@ -90,6 +90,13 @@ pub spec fn Locks.conflicts_elsewhere(self, holder: Text, access: Access) -> Boo
   }
 }
 
+// True if the access is to the front of a queue, from which the holder took another item.
+pub spec fn Locks.is_ahead_of(self, holder: Text, access: Access) -> Bool {
+  access.mode is :took | :saw_first and any item: Text {
+    item != access.item and any lock in @history(holder, item) { lock.mode is :took }
+  }
+}
+
 pub spec fn Locks.conflicts_on_item(
   self,
   asker: Text,
