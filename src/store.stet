@@ -117,5 +117,12 @@ pub fn Store.is_checkpoint_due(self) -> Bool {
 
 // `database` has to be what the appended records add up to.
 pub fn Store.checkpoint(edit self, database: Database) {
+  // It only succeeds if the new log was saved durably and then opened, so that no later append goes
+  // to the file that it replaced.
+  claim before io.save(_, _, is_durable) { is_durable }
+  claim if succeeds {
+    io.save returned _ and after io.save(_, _, _) returned _ { io.open_to_write returned _ }
+  }
+
   @log = write_checkpoint(@folder, database)
 }
