@@ -8,6 +8,14 @@
 - **What ends a deadlock?** The spec is silent. The transaction whose wait closes a cycle is aborted.
 - **May a waiting operation be overtaken?** Yes, since making a newcomer queue behind it would be a
   wait for something that hasn't run. So a steady stream of readers can starve a writer.
+- **Should a commit pay for a second sync?** Without one, some damage after a crash looks just like
+  an unfinished write (see the last rule below), and reported commits are dropped with it. Syncing
+  the log's length elsewhere before each report would show that. Here there's one sync.
+- **Must `show` work on a full disk?** After a crash or a failed run it has to rewrite the log first,
+  so that what it prints will last, and it fails if it can't. It could print without that promise.
+- **How many transactions may wait at once?** The spec gives no size. Hundreds that wait for hundreds
+  of others are slow (README.md has figures). Judging a waiter only against the transaction that
+  moved would mend that, but needs more state in the engine, and new proofs.
 
 ## Rules that must always hold
 1. Undoing my transaction takes back all of its changes, and never disturbs anyone else's.
@@ -22,6 +30,8 @@
 
 ## Other rules
 - Names and items are UTF-8 with no NUL, as a shell's words are, and are compared byte for byte.
+- A script's lines may end in CR LF, but a byte-order mark isn't skipped.
+- `run` takes a folder with no log for a new store, even if it once had one.
 - A queue has no `remove`, and a set or a bag has no `first` or `take-first`. A collection can't be
   dropped, and creating it again as another kind is a mistake.
 - Of the waiters on a collection, the one that has waited longest is tried first. A wait is explained

@@ -75,8 +75,12 @@ and the end of a script aborts whatever is unfinished.
 
 All collections are held in memory, and a run that changes anything rewrites the log when it ends. A
 million operations take about 1.5 s, and an unfinished change holds about 600 bytes. Lines that arrive
-together share one sync. An operation costs more with each open transaction on its item, and a commit
-with each waiter on its collections, which begins to show at some thousands of them.
+together share one sync. An operation costs more with each open transaction on its item, so 20,000
+that add the same one take about 4 s.
+
+Many waiters cost far more. All of a collection's waiters are judged again, against all whom they wait
+for, whenever a transaction that used it ends or an operation may affect one of them. With 50 writers
+open and 50 `size` waiting for them, 10,000 more adds take 2 s, and with 200 of each, 30 s.
 
 ## What's proved, and what's tested
 Each part below is proved by itself, for calls that return. That the engine fits them together, so
@@ -89,19 +93,21 @@ that the rules hold for whole transactions, is only tested.
   operation came in between, the inverse leaves what that operation would have done alone.
 - A change adds or removes one copy of its own item, and disturbs nothing else. A set never holds an
   item twice.
+- Only tested: that each operation gives the answer and makes the change that the table of script
+  lines describes. The proofs above compare orders, and take those as they are.
 
 **Waits** (src/locks.stet, src/lock_laws.stet, src/deadlock.stet)
 - The lock table's summaries find the holders that a search of every lock would (`must_wait` in
-  src/locks_terms.stet), except that a wait for the front of a queue names only those in the way of
-  that. A lock that clashes outright always causes a wait, and the operation that's blamed is an
-  unfinished one that clashes in the way that's stated.
+  src/locks_terms.stet), except that a wait for the front of a queue names all who are in the way of
+  that, and may leave out the rest. A lock that clashes outright always causes a wait, and the
+  operation that's blamed is an unfinished one that clashes in the way that's stated.
 - Whichever other transactions abort, each one still has the copies that it has seen or removed. An
   operation that has no blockers keeps that true, and so does a commit or an abort.
 - A waiter that `may_affect` skips would have to wait for just the same transactions.
 - The search for a deadlock finds a cycle of recorded waits just when its transaction is on one.
 - Only tested: that the engine gives the table its transactions' operations, releases them, and keeps
-  the recorded waits up to date; that a wait for a spare copy is really needed; and that it's safe
-  for a take to end its own transaction's earlier `first`.
+  the recorded waits up to date; that a wait for a spare copy is really needed; that it's safe for a
+  take to end its own transaction's earlier `first`; and which transaction a deadlock aborts.
 
 **Aborts and recovery** (src/database.stet, src/recovery_laws.stet)
 - An abort takes back all of its transaction's changes, and nobody else's. What it took from a queue
@@ -121,17 +127,19 @@ that the rules hold for whole transactions, is only tested.
 - A run prints nothing on standard output until all the records so far have been appended. An append
   writes the frame of just those records at the end of the log, and then syncs it.
 - A run takes a checkpoint only when no records are waiting to be appended, and appends nothing after
-  an append or a checkpoint has failed.
-- A frame reads back as the records that it was made of.
-- Only tested: opening a store, replacing its log, finding the frames in it, telling damage from a
-  torn write, reading scripts, and the words that are printed.
+  an append or a checkpoint has failed. A checkpoint only succeeds after a durable save, and then an
+  open.
+- A frame reads back as the records that it was made of, and zeros after the last frame are never
+  taken for damage.
+- Only tested: opening a store, what a checkpoint saves and where, finding the frames in a log,
+  otherwise telling damage from a torn write, reading scripts, and the words that are printed.
 
 **Tests**
 - src/schedules.tests checks the engine against a serial model after every move: answers match every
   commit order, an undo disturbs nobody, each wait is needed and explained, each wait in a deadlock
-  still holds, and no deadlock is left. It runs every schedule of three operations by two
-  transactions on a few small collections, and 8,000 random schedules of four transactions, with up
-  to five items and three collections of a kind.
+  still holds, the victim's is the newest, and no deadlock is left. It runs every schedule of three
+  operations by two transactions on a few small collections, and 8,000 random schedules of four
+  transactions, with up to five items and three collections of a kind.
 - src/main.tests runs 1,200 random scripts through the whole program. It compares the printed answers,
   those of held-back lines included, and the reopened store with the model.
 - It also tries simulated kills, power cuts and disk failures, mostly one at a time, on a fixed
