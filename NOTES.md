@@ -1,21 +1,14 @@
 # Notes
 
 ## Open questions
-- **Do arguments and results alone decide a conflict?** The spec says so, but it also says that an
-  operation waits only for one that it doesn't commute with. The two differ when a bag or a queue
-  has several copies of an item: `remove x` commutes with an unfinished `add x` exactly when there
-  is another x to remove. Here the second sentence wins, so those pairs also look at the copies.
-- **What ends a deadlock?** The spec is silent. The transaction whose wait closes a cycle is aborted.
-- **May a waiting operation be overtaken?** Yes, since making a newcomer queue behind it would be a
-  wait for something that hasn't run. So a steady stream of readers can starve a writer.
-- **Should a commit pay for a second sync?** Without one, some damage after a crash looks just like
-  an unfinished write (see the last rule below), and reported commits are dropped with it. Syncing
-  the log's length elsewhere before each report would show that. Here there's one sync.
-- **Must `show` work on a full disk?** After a crash or a failed run it has to rewrite the log first,
-  so that what it prints will last, and it fails if it can't. It could print without that promise.
-- **How many transactions may wait at once?** The spec gives no size. Hundreds that wait for hundreds
-  of others are slow (README.md has figures). Judging a waiter only against the transaction that
-  moved would mend that, but needs more state in the engine, and new proofs.
+- **Who goes first when one ending frees both a victim and a waiter?** The ticket only orders the
+  victims. Here a victim starts over once everyone else has gone as far as they can, OTHER's next
+  transaction included. If it went first, three bookings could abort each other in turn until their
+  retries ran out.
+- **Which lines are printed as skipped when a later try is cut short?** The ticket says "the lines
+  that no try has reached" only of a victim that's still held. A try that's waiting when the script
+  ends, or that deadlocks with no retries left, is treated as any transaction is: all the lines after
+  its wait are skipped, even those that an earlier try reached.
 
 ## Rules that must always hold
 1. Undoing my transaction takes back all of its changes, and never disturbs anyone else's.
@@ -27,8 +20,24 @@
    transaction that didn't commit.
 5. Transactions never wait for each other forever.
 6. A damaged store is reported, and never read as if it held something else.
+7. My transaction acts only on answers that its present try was given: never on a "would answer", an
+   earlier try's, or another transaction's.
+8. The store ends as if each committed transaction's lines, conditions included, had run once, alone,
+   in commit order, however many tries it took.
+9. A script with no names, conditions or retries prints the same as it did without them, as fast.
 
 ## Other rules
+- Whether two operations conflict can depend on a bag's or a queue's copies, as well as on arguments
+  and results: `remove x` doesn't wait for an unfinished `add x` if there's another x to remove.
+- A waiting operation may be overtaken, so a steady stream of readers can starve a writer.
+- Any number of transactions may wait, but hundreds that wait for hundreds are slow (README.md has
+  figures).
+- An answer's name is any word, even `as` or `the`. Quoting a keyword doesn't stop it being one.
+- The sorts of answer are `ok`; `yes` or `no`; a number; and an item or `empty`. So testing a set's
+  `count` for 2 is no mistake, though it never passes.
+- A number in a script is any run of digits, however long, with no sign. Leading zeros don't count.
+- Every skipped line prints all its words, whatever the reason for skipping it.
+- Victims that different endings freed start over in the order of those endings.
 - Names and items are UTF-8 with no NUL, as a shell's words are, and are compared byte for byte.
 - A script's lines may end in CR LF, but a byte-order mark isn't skipped.
 - `run` takes a folder with no log for a new store, even if it once had one.
@@ -41,6 +50,9 @@
 - A commit that wasn't reported before a crash or a disk failure may or may not have happened, but
   never in part.
 - A command doesn't wait for a store that a run is using. It's refused at once.
+- After a crash or a failed run, `show` rewrites the log first, so that what it prints will last. It
+  fails if it can't, as on a full disk.
+- A commit pays for one sync, so the damage that the next rule lets pass can lose reported commits.
 - In a log that a crash or a failed run left, damage to the last write can't be told from an
   unfinished one, and is reported and dropped as one. So is damage that reaches the end and leaves
   none of its writes' headers. Such a log that's cut short is read as far as it goes. Any other damage
