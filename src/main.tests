@@ -6,7 +6,7 @@ import server/scenarios {
 }
 import ./model { Model }
 import ./operation { Operation, Verb }
-import ./script { Statement }
+import ./script { Call, Statement }
 import ./transcript { Transcript, script_text, shown }
 import ./workload { Workload }
 
@@ -306,7 +306,7 @@ test "whatever fails in a random script, the store keeps whole commits, and all 
 }
 
 fn ask(name: Str, verb: Verb, item: Str = "") -> Statement {
-  :in_transaction(name, :perform("q", Operation { verb, item }))
+  :in_transaction(name, :perform(Call { collection: "q", operation: Operation { verb, item } }))
 }
 
 // Each take of this queue's item logs it twice, so four of them take the log past a mebibyte.

@@ -22,3 +22,12 @@ pub table supports(kind: Kind, verb: Verb) -> Bool {
 pub data Operation { verb: Verb, item: Text = "" }
 
 pub type Answer = ok | yes | no | number(Int) | item(Text) | empty
+
+pub type Sort = ok | yes_or_no | number | item
+
+pub table sort_given_by(kind: Kind, verb: Verb) -> Sort {
+  :bag or :queue | :add                         => :ok
+  _              | :add or :remove or :contains => :yes_or_no
+  _              | :count or :size              => :number
+  _              | :first or :take_first        => :item
+}

@@ -6,7 +6,7 @@ import ./database { Database, Record, Undo }
 import ./engine { AbortCause, Event, Request }
 import ./log_format { Contents }
 import ./operation { Answer, Operation }
-import ./script { Command, quote }
+import ./script { Call, Command, quote }
 import ./store { Recovery }
 
 pub fn add_event(edit output: Text, event: Event) {
@@ -72,10 +72,21 @@ fn operation_text(collection: Str, operation: Operation) -> Text {
   text
 }
 
+fn call_text(call: Call) -> Text {
+  var text = match call.item_name {
+    some(name) => "{call.operation.verb.word} {quote(call.collection)} the {quote(name)}"
+    none => operation_text(call.collection, call.operation)
+  }
+
+  if call.answer_name is some(name) { text.add(" as {quote(name)}") }
+  text
+}
+
+// Returns all of a command's words, as they're written.
 pub fn command_text(command: Command) -> Text {
   match command {
     :begin => "begin"
-    :perform(collection, operation) => operation_text(collection, operation)
+    :perform(call) => call_text(call)
     :commit => "commit"
     :abort => "abort"
   }

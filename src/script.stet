@@ -2,7 +2,15 @@
 import shlex
 import ./operation { Kind, Operation, Verb }
 
-pub type Command = begin | perform(collection: Text, operation: Operation) | commit | abort
+// An operation as it's written.
+pub data Call {
+  collection: Text,
+  operation: Operation,
+  item_name: Text? = none,    // from `the NAME`, which stands in for the operation's item
+  answer_name: Text? = none,  // from `as NAME`
+}
+
+pub type Command = begin | perform(Call) | commit | abort
 
 pub type Statement =
   | create(collection: Text, kind: Kind)
@@ -43,11 +51,41 @@ fn parse_command(word: Str, arguments: [Text]) -> Command {
   verb = Verb.all.first_where(verb => verb.word == word)
     else fail expected("one of begin, commit, abort, {Verb.all.map(verb => verb.word).join(", ")}")
 
-  match arguments {
-    [collection, item] if verb.takes_item => :perform(collection, Operation { verb, item })
-    [collection] if not verb.takes_item => :perform(collection, Operation { verb })
-    else => fail expected("{word} COLLECTION{if verb.takes_item { " ITEM" } else { "" }}")
+  :perform(parse_call(verb, arguments) else fail expected(call_form(verb, arguments)))
+}
+
+// Each of a verb's forms has its own number of words, so `the` and `as` can still be items.
+fn parse_call(verb: Verb, arguments: [Text]) -> Call? {
+  var call = Call { collection: try arguments.first(), operation: Operation { verb } }
+  var rest = arguments[1..]
+  if verb.takes_item {
+    if rest is ["the", _] | ["the", _, _, _] {
+      call.item_name = rest[1]
+      rest = rest[2..]
+    } else {
+      call.operation.item = try rest.first()
+      rest = rest[1..]
+    }
   }
+
+  match rest {
+    [] => {}
+    ["as", name] => call.answer_name = name
+    else => return none
+  }
+
+  call
+}
+
+// Names are only brought up if the line seems to use one.
+fn call_form(verb: Verb, arguments: [Text]) -> Text {
+  var form = "{verb.word} COLLECTION"
+  if verb.takes_item {
+    form.add(if arguments.has("the") { " ITEM|the NAME" } else { " ITEM" })
+  }
+
+  if arguments.has("as") { form.add(" [as NAME]") }
+  form
 }
 
 table boundary(word: Str) -> Command? {

@@ -1,5 +1,8 @@
 fn adding(item: Str) -> Statement {
-  :in_transaction("ann", :perform("c", Operation { verb: :add, item }))
+  :in_transaction("ann", :perform(Call {
+    collection: "c",
+    operation: Operation { verb: :add, item },
+  }))
 }
 
 expect parse("  # only a comment") is none
@@ -7,8 +10,10 @@ expect parse("create bag stock") == :create("stock", :bag)
 expect parse("ann: begin  # why") == :in_transaction("ann", :begin)
 expect parse("ann: add c 'two words'") == adding("two words")
 
-expect parse("ann: take-first c")
-  == :in_transaction("ann", :perform("c", Operation { verb: :take_first }))
+expect parse("ann: take-first c") == :in_transaction("ann", :perform(Call {
+  collection: "c",
+  operation: Operation { verb: :take_first },
+}))
 
 fn complaint(line: [u8]) -> Text {
   _ = parse(line) catch e { return e.message }
@@ -24,6 +29,38 @@ test "a line that's wrong says what was expected" {
   expect complaint(each("ann begin", "ann:", ": begin")).ends_with("or NAME: and a command")
   expect complaint("ann: add c 'open") == "a quote or an escape is unfinished or invalid"
   expect complaint([0xff]) == "the line isn't UTF-8"
+}
+
+// Returns the item, the name that stands in for it and the answer's name, with - for a missing
+// name.
+fn parts(command: Str) -> Text {
+  some(:in_transaction(_, :perform(call))) = parse("ann: {command}") else panic("not an operation")
+  "{call.operation.item},{call.item_name else "-"},{call.answer_name else "-"}"
+}
+
+test parts {
+  "add c x as n"       => "x,-,n"
+  "add c the job"      => ",job,-"
+  "add c the job as n" => ",job,n"
+  "add c the"          => "the,-,-"
+  "add c as"           => "as,-,-"
+  "add as n"           => "n,-,-"
+  "add the the"        => "the,-,-"
+  "add c the as n"     => "the,-,n"
+  "add c as as as"     => "as,-,as"
+  "add c the as"       => ",as,-"
+  "add c the as as n"  => ",as,n"
+  "size as"            => ",-,-"
+  "size c as the"      => ",-,the"
+}
+
+test "a malformed name says what was expected" {
+  expect complaint(each("ann: add c as n", "ann: add c x as", "ann: add c x as n m"))
+    == "expected add COLLECTION ITEM [as NAME]"
+  expect complaint("ann: add c the a b") == "expected add COLLECTION ITEM|the NAME"
+  expect complaint("ann: size c the n") == "expected size COLLECTION"
+  expect complaint("ann: size as n") == "expected size COLLECTION [as NAME]"
+  expect complaint("ann: commit as n") == "expected nothing after commit"
 }
 
 fn check_quoting(item: Str) {

@@ -1,10 +1,12 @@
 // Feeds a script to the engine. Each name in a script acts as a client of its own: while it waits,
 // its later lines are held back, and everyone else's go ahead.
+import ./answers { Answers }
 import ./database { Database, Record }
 import ./engine { Engine, Request }
+import ./names { Names }
 import ./operation { Kind, supports }
 import ./report
-import ./script { Command, ScriptError, quote }
+import ./script { Call, Command, ScriptError, quote }
 
 data Line { number: Int, command: Command }
 
@@ -12,9 +14,10 @@ pub type Session {
   pub readonly engine: Engine,
   // True once a transaction has been aborted without asking to be.
   pub readonly has_forced_abort: Bool = false,
-  // The names that are between a begin and an end as the script is written. That doesn't depend on
-  // who waits, so a mistake is found as soon as its line is read.
-  begun: Set<Text> = Set(),
+  // The clients that are between a begin and an end as the script is written. That doesn't depend
+  // on who waits, so a mistake is found as soon as its line is read.
+  begun: Map<Text, Names> = Map(),
+  answers: Map<Text, Answers> = Map(),  // of each transaction that's unfinished in the engine
   backlogs: Map<Text, Deque<Line>> = Map(),
   ready: Deque<Text> = Deque(),  // clients that may be able to go on with their backlogs
   pub readonly output: Text = "",
@@ -59,16 +62,22 @@ fn Session.admit(edit self, name: Str, command: Command) {
   }
 
   match command {
-    :begin => if not @begun.add(name) {
-      fail ScriptError { message: "{quote(name)} has already begun" }
+    :begin => {
+      if @begun.has(name) {
+        fail ScriptError { message: "{quote(name)} has already begun" }
+      }
+
+      @begun[name] = Names()
     }
     :commit | :abort => @begun.swap_remove(name)
-    :perform(collection, operation) => {
-      kind = @engine.database.collections.get(collection)?.kind
-        else fail ScriptError { message: "there's no collection {quote(collection)}" }
-      if not supports(kind, operation.verb) {
-        fail ScriptError { message: "a {kind.name} has no {operation.verb.word}" }
+    :perform(call) => {
+      kind = @engine.database.collections.get(call.collection)?.kind
+        else fail ScriptError { message: "there's no collection {quote(call.collection)}" }
+      if not supports(kind, call.operation.verb) {
+        fail ScriptError { message: "a {kind.name} has no {call.operation.verb.word}" }
       }
+
+      @begun[name].admit(call, kind)
     }
   }
 }
@@ -86,14 +95,25 @@ fn Session.work_off_backlog(edit self, name: Str) {
 
 fn Session.run(edit self, name: Str, line: Line) {
   match line.command {
-    :begin => @engine.begin(name)
+    :begin => @begin(name)
     // The rest of a deadlock's victim mustn't run, or half of a transaction could commit.
     _ if not @engine.is_unfinished(name) => @skip(name, line.command)
-    :perform(collection, operation) =>
-      @engine.perform(name, Request { line: line.number, collection, operation })
+    :perform(call) => @perform(name, line.number, call)
     :commit => @engine.commit(name)
     :abort => @engine.abort(name)
   }
+}
+
+fn Session.begin(edit self, name: Str) {
+  @engine.begin(name)
+  @answers[name] = Answers()
+}
+
+fn Session.perform(edit self, name: Str, line_number: Int, call: Call) {
+  edit answers = @answers[name]
+  operation = answers.resolve(call) else return @skip(name, :perform(call))
+  if call.answer_name is some(answer_name) { answers.name_next(answer_name) }
+  @engine.perform(name, Request { line: line_number, collection: call.collection, operation })
 }
 
 fn Session.skip(edit self, name: Str, command: Command) {
@@ -103,6 +123,8 @@ fn Session.skip(edit self, name: Str, command: Command) {
 fn Session.report_events(edit self) {
   for event in @engine.take_events() {
     report.add_event(edit @output, event)
+    if event is :answered(name, step) { @answers[name].receive(step.answer) }
+    if event is :committed(name) | :aborted(name, _, _) { @answers.swap_remove(name) }
     if event is :aborted(_, :deadlock(_) | :left_unfinished, _) { @has_forced_abort = true }
     if event is :answered(name, _) | :aborted(name, _, _) and @backlogs.has(name) {
       @ready.push_back(name)

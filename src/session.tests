@@ -107,6 +107,64 @@ test "a statement that makes no sense is refused" {
   expect complaint("ann: begin\nann: remove q x") == "a queue has no remove"
 }
 
+test "a named item is the one that was answered after the wait, and an empty one skips its lines" {
+  text = """
+    create queue jobs
+    create set done
+    ann: begin
+    ann: add jobs 'a job'
+    ann: add jobs other
+    bob: begin
+    bob: take-first jobs as job
+    bob: add done the job as new
+    bob: take-first jobs as "the next"
+    bob: add done the "the next" as second
+    ann: take-first jobs as job
+    ann: commit
+    cy: begin
+    cy: size done as n
+    bob: commit
+    cy: commit
+    """
+  expect transcript(text) == """
+    created queue jobs
+    created set done
+    ann: add jobs 'a job' -> ok
+    ann: add jobs other -> ok
+    bob: take-first jobs waits (it would answer item 'a job')
+      for ann: add jobs 'a job' -> ok (line 4), as there may be no other copy
+    ann: take-first jobs -> item 'a job'
+    bob: take-first jobs waits (it would answer item other)
+      for ann: take-first jobs -> item 'a job' (line 11), as the order decides which item is at the front
+    ann: committed
+    bob: take-first jobs -> item other
+    bob: add done other -> yes
+    bob: take-first jobs -> empty
+    bob: add done the 'the next' as second skipped
+    cy: size done waits (it would answer 1)
+      for bob: add done other -> yes (line 8), as the order decides what size is seen
+    bob: committed
+    cy: size done -> 1
+    cy: committed
+    """
+}
+
+// Bob's later lines are held back.
+const bob_waits = "ann: begin\nann: add s x as mine\nbob: begin\nbob: size s as n\n"
+
+test "a mistake in a name is found when its line is read" {
+  for name in ["job", "mine"] {
+    expect complaint("{bob_waits}bob: add q the {name} as job")
+      == "no earlier line of this transaction names {name}"
+  }
+
+  expect complaint("{bob_waits}bob: first q as job\nbob: commit\nbob: begin\nbob: add s the job")
+    == "no earlier line of this transaction names job"
+  expect complaint("{bob_waits}bob: first q as n") == "n already names an answer"
+  expect complaint("{bob_waits}bob: add s the n")
+    == "n doesn't name the answer of a first or a take-first"
+}
+
 type Client = ann | bob | cy
 
 table Action | text: Str {

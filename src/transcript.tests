@@ -2,7 +2,7 @@
 import ./engine { Request }
 import ./model { Listing, Model }
 import ./operation { Answer }
-import ./script { Command, Statement }
+import ./script { Call, Command, Statement }
 
 // The only word in a workload that needs quotes is the empty one.
 fn word(item: Str) -> Text {
@@ -12,9 +12,9 @@ fn word(item: Str) -> Text {
 fn command_text(command: Command) -> Text {
   match command {
     :begin => "begin"
-    :perform(collection, operation) if operation.verb.takes_item =>
+    :perform(Call { collection, operation, .. }) if operation.verb.takes_item =>
       "{operation.verb.word} {collection} {word(operation.item)}"
-    :perform(collection, operation) => "{operation.verb.word} {collection}"
+    :perform(Call { collection, operation, .. }) => "{operation.verb.word} {collection}"
     :commit => "commit"
     :abort => "abort"
   }
@@ -149,7 +149,7 @@ fn Transcript.follow_client(edit self, name: Str, outcome: Str) {
   }
 
   client.lines.pop_front()
-  if line.command is :perform(collection, operation) {
+  if line.command is :perform(Call { collection, operation, .. }) {
     (asked, answer) = outcome.cut_text(" -> ")
     expect asked == command_text(line.command)
     request = Request { line: line.number, collection, operation }

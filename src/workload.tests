@@ -2,7 +2,7 @@
 import random { Rng }
 import ./model { Listing }
 import ./operation { Kind, Operation, Verb, supports }
-import ./script { Statement }
+import ./script { Call, Statement }
 
 // The empty item is also the one that operations without an item are filed under.
 const all_items: List<Text> = ["x", "", "y", "z", "w"]
@@ -45,7 +45,8 @@ pub fn Workload.setup(self) -> List<Statement> {
   for name, listing in @start {
     statements.push(:create(name, listing.kind))
     for item in listing.items {
-      statements.push(:in_transaction("setup", :perform(name, Operation { verb: :add, item })))
+      call = Call { collection: name, operation: Operation { verb: :add, item } }
+      statements.push(:in_transaction("setup", :perform(call)))
     }
   }
 
@@ -64,7 +65,7 @@ pub fn Workload.script(self, edit rng: Rng, length: Int) -> List<Statement> {
       1 => :create("extra{rng.below(2)}", :bag)
       2 | 3 => :in_transaction(name, :abort)
       4..=9 => :in_transaction(name, :commit)
-      else => :in_transaction(name, :perform(collection, operation))
+      else => :in_transaction(name, :perform(Call { collection, operation }))
     }
 
     if statement is :in_transaction(_, :commit | :abort) { begun.swap_remove(name) }
