@@ -34,6 +34,32 @@ test "a mistake stops the script, and keeps only what had committed" with scenar
   })
 }
 
+test "a name from an earlier transaction is a mistake" with scenarios {
+  text = """
+    create set tags
+    ann: begin
+    ann: add tags red as new
+    ann: commit
+    ann: begin
+    ann: add tags blue
+    ann: if new is yes then add tags green
+    ann: commit
+    """
+  stdout = """
+    created set tags
+    ann: add tags red -> yes
+    ann: committed
+    ann: add tags blue -> yes
+    ann: aborted, as the script ended
+      undo: remove tags blue
+
+    """
+  stderr = "commute: line 7: no earlier line of this transaction names new\n"
+  with_store(() => {
+    expect run_script(text) == CommandResult { exit_code: 2, stdout, stderr }
+  })
+}
+
 test "only an abort that wasn't asked for makes the exit code 1" with scenarios {
   with_store(() => {
     expect run_script("t: begin\nt: abort") == CommandResult { stdout: "t: aborted\n" }

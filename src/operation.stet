@@ -23,7 +23,21 @@ pub data Operation { verb: Verb, item: Text = "" }
 
 pub type Answer = ok | yes | no | number(Int) | item(Text) | empty
 
-pub type Sort = ok | yes_or_no | number | item
+pub table Sort | text: Str {
+  ok           | "ok"
+  yes_or_no    | "yes or no"
+  number       | "a number"
+  item         | "an item or empty"
+}
+
+pub fn Answer.sort(self) -> Sort {
+  match self {
+    :ok => :ok
+    :yes | :no => :yes_or_no
+    :number(_) => :number
+    :item(_) | :empty => :item
+  }
+}
 
 pub table sort_given_by(kind: Kind, verb: Verb) -> Sort {
   :bag or :queue | :add                         => :ok

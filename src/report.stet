@@ -6,7 +6,7 @@ import ./database { Database, Record, Undo }
 import ./engine { AbortCause, Event, Request }
 import ./log_format { Contents }
 import ./operation { Answer, Operation }
-import ./script { Call, Command, quote }
+import ./script { Call, Command, Condition, quote }
 import ./store { Recovery }
 
 pub fn add_event(edit output: Text, event: Event) {
@@ -72,6 +72,10 @@ fn operation_text(collection: Str, operation: Operation) -> Text {
   text
 }
 
+fn condition_text(condition: Condition) -> Text {
+  "if {quote(condition.name)} {condition.wording} then"
+}
+
 fn call_text(call: Call) -> Text {
   var text = match call.item_name {
     some(name) => "{call.operation.verb.word} {quote(call.collection)} the {quote(name)}"
@@ -79,7 +83,7 @@ fn call_text(call: Call) -> Text {
   }
 
   if call.answer_name is some(name) { text.add(" as {quote(name)}") }
-  text
+  if call.condition is some(condition) { "{condition_text(condition)} {text}" } else { text }
 }
 
 // Returns all of a command's words, as they're written.
@@ -87,6 +91,7 @@ pub fn command_text(command: Command) -> Text {
   match command {
     :begin => "begin"
     :perform(call) => call_text(call)
+    :abort_if(condition) => "{condition_text(condition)} abort"
     :commit => "commit"
     :abort => "abort"
   }

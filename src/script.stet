@@ -1,6 +1,11 @@
 // Reads the lines of a script. Words are split and quoted as in a shell, and # begins a comment.
 import shlex
-import ./operation { Kind, Operation, Verb }
+import ./operation { Answer, Kind, Operation, Verb }
+
+pub type Test = equals(Answer) | differs(Answer) | at_least(Int) | below(Int)
+
+// `wording` is the test as it's written, for printing.
+pub data Condition { name: Text, test: Test, wording: Text }
 
 // An operation as it's written.
 pub data Call {
@@ -8,9 +13,10 @@ pub data Call {
   operation: Operation,
   item_name: Text? = none,    // from `the NAME`, which stands in for the operation's item
   answer_name: Text? = none,  // from `as NAME`
+  condition: Condition? = none,
 }
 
-pub type Command = begin | perform(Call) | commit | abort
+pub type Command = begin | perform(Call) | abort_if(Condition) | commit | abort
 
 pub type Statement =
   | create(collection: Text, kind: Kind)
@@ -48,22 +54,27 @@ fn parse_command(word: Str, arguments: [Text]) -> Command {
     return command
   }
 
-  verb = Verb.all.first_where(verb => verb.word == word)
-    else fail expected("one of begin, commit, abort, {Verb.all.map(verb => verb.word).join(", ")}")
+  if word == "if" { return parse_conditional(arguments) }
 
-  :perform(parse_call(verb, arguments) else fail expected(call_form(verb, arguments)))
+  verb = verb_for(word) else fail expected(
+    "one of begin, commit, abort, {Verb.all.map(verb => verb.word).join(", ")}, if"
+  )
+
+  :perform(parse_call(verb, arguments))
 }
 
+fn verb_for(word: Str) -> Verb? { Verb.all.first_where(verb => verb.word == word) }
+
 // Each of a verb's forms has its own number of words, so `the` and `as` can still be items.
-fn parse_call(verb: Verb, arguments: [Text]) -> Call? {
-  var call = Call { collection: try arguments.first(), operation: Operation { verb } }
-  var rest = arguments[1..]
+fn parse_call(verb: Verb, arguments: [Text]) -> Call {
+  collection = arguments.first() else fail expected_call(verb, arguments)
+  var call = Call { collection, operation: Operation { verb } }, rest = arguments[1..]
   if verb.takes_item {
     if rest is ["the", _] | ["the", _, _, _] {
       call.item_name = rest[1]
       rest = rest[2..]
     } else {
-      call.operation.item = try rest.first()
+      call.operation.item = rest.first() else fail expected_call(verb, arguments)
       rest = rest[1..]
     }
   }
@@ -71,21 +82,69 @@ fn parse_call(verb: Verb, arguments: [Text]) -> Call? {
   match rest {
     [] => {}
     ["as", name] => call.answer_name = name
-    else => return none
+    else => fail expected_call(verb, arguments)
   }
 
   call
 }
 
 // Names are only brought up if the line seems to use one.
-fn call_form(verb: Verb, arguments: [Text]) -> Text {
+fn expected_call(verb: Verb, arguments: [Text]) -> ScriptError {
   var form = "{verb.word} COLLECTION"
   if verb.takes_item {
     form.add(if arguments.has("the") { " ITEM|the NAME" } else { " ITEM" })
   }
 
   if arguments.has("as") { form.add(" [as NAME]") }
-  form
+  expected(form)
+}
+
+// Takes the words after `if`. `then` is found by its place, since it can also be a name or an item.
+fn parse_conditional(words: [Text]) -> Command {
+  then_at = if words is [_, _, "item", ..] { 4 } else { 3 }
+  if words.size < then_at + 2 or words[then_at] != "then" {
+    fail expected("if NAME TEST then COMMAND")
+  }
+
+  condition = Condition {
+    name: words[0],
+    test: parse_test(words[1..then_at])
+      else fail expected("is ANSWER, is-not ANSWER, at-least N or below N"),
+    wording: words[1..then_at].map(word => quote(word)).join(" "),
+  }
+
+  command = words[then_at + 1..]
+  if command is ["abort"] { return :abort_if(condition) }
+  verb = verb_for(command[0]) else fail expected("an operation, or just abort, after then")
+  :perform(Call { ..parse_call(verb, command[1..]), condition })
+}
+
+fn parse_test(words: [Text]) -> Test? {
+  match words {
+    ["is", ..] => :equals(try parse_answer(words[1..]))
+    ["is-not", ..] => :differs(try parse_answer(words[1..]))
+    ["at-least", digits] => :at_least(try parse_number(digits))
+    ["below", digits] => :below(try parse_number(digits))
+    else => none
+  }
+}
+
+fn parse_answer(words: [Text]) -> Answer? {
+  match words {
+    ["ok"] => :ok
+    ["yes"] => :yes
+    ["no"] => :no
+    ["empty"] => :empty
+    ["item", item] => :item(item)
+    [digits] => :number(try parse_number(digits))
+    else => none
+  }
+}
+
+// Nothing is ever counted up to the largest Int, so any larger number acts just as that one does.
+fn parse_number(digits: Str) -> Int? {
+  if digits.is_empty() or not digits.bytes.all(byte => byte.is_digit()) { return none }
+  digits.parse_digits(10) else Int.max_value()
 }
 
 table boundary(word: Str) -> Command? {

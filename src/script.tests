@@ -63,6 +63,52 @@ test "a malformed name says what was expected" {
   expect complaint("ann: commit as n") == "expected nothing after commit"
 }
 
+fn test_in(words: Str) -> Test {
+  some(:in_transaction(_, :abort_if(condition))) =
+    parse("ann: if then {words} then abort") else panic("not a conditional abort")
+  condition.test
+}
+
+test test_in {
+  "is ok"             => :equals(:ok)
+  "is yes"            => :equals(:yes)
+  "is-not no"         => :differs(:no)
+  "is 3"              => :equals(:number(3))
+  "is empty"          => :equals(:empty)
+  "is item empty"     => :equals(:item("empty"))
+  "is item then"      => :equals(:item("then"))
+  "is-not item 'a b'" => :differs(:item("a b"))
+  "at-least 0"        => :at_least(0)
+  "below 010"         => :below(10)
+}
+
+test "a malformed condition says what was expected" {
+  for words in [
+    "",
+    "n is 1",
+    "n is 1 then",
+    "n is 1 abort",
+    "n is item then abort",
+    "n is 1 2 then abort",
+  ] {
+    expect complaint("ann: if {words}") == "expected if NAME TEST then COMMAND"
+  }
+
+  for words in [
+    "above 1", "is maybe", "is -1", "below +1", "below ''", "at-least 1.5", "below item 1",
+  ] {
+    expect complaint("ann: if n {words} then abort")
+      == "expected is ANSWER, is-not ANSWER, at-least N or below N"
+  }
+
+  for words in ["commit", "begin", "abort as m", "if n is 1 then abort"] {
+    expect complaint("ann: if n is 1 then {words}")
+      == "expected an operation, or just abort, after then"
+  }
+
+  expect complaint("ann: if n is 1 then add c") == "expected add COLLECTION ITEM"
+}
+
 fn check_quoting(item: Str) {
   if item.bytes.has(0) {
     expect complaint("ann: add c {item}") == "the line has a NUL byte"

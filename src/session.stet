@@ -70,6 +70,7 @@ fn Session.admit(edit self, name: Str, command: Command) {
       @begun[name] = Names()
     }
     :commit | :abort => @begun.swap_remove(name)
+    :abort_if(condition) => @begun[name].check(condition)
     :perform(call) => {
       kind = @engine.database.collections.get(call.collection)?.kind
         else fail ScriptError { message: "there's no collection {quote(call.collection)}" }
@@ -96,9 +97,14 @@ fn Session.work_off_backlog(edit self, name: Str) {
 fn Session.run(edit self, name: Str, line: Line) {
   match line.command {
     :begin => @begin(name)
-    // The rest of a deadlock's victim mustn't run, or half of a transaction could commit.
+    // The rest of an aborted transaction mustn't run, or half of it could commit.
     _ if not @engine.is_unfinished(name) => @skip(name, line.command)
     :perform(call) => @perform(name, line.number, call)
+    :abort_if(condition) => if @answers[name].meet(condition) {
+      @engine.abort(name)
+    } else {
+      @skip(name, line.command)
+    }
     :commit => @engine.commit(name)
     :abort => @engine.abort(name)
   }

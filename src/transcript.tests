@@ -15,6 +15,7 @@ fn command_text(command: Command) -> Text {
     :perform(Call { collection, operation, .. }) if operation.verb.takes_item =>
       "{operation.verb.word} {collection} {word(operation.item)}"
     :perform(Call { collection, operation, .. }) => "{operation.verb.word} {collection}"
+    :abort_if(condition) => "if {condition.name} {condition.wording} then abort"
     :commit => "commit"
     :abort => "abort"
   }
