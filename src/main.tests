@@ -6,6 +6,7 @@ import server/scenarios {
 }
 import ./model { Model }
 import ./operation { Operation, Verb }
+import ./reactive
 import ./script { Call, Statement }
 import ./transcript { Transcript, script_text, shown }
 import ./workload { Workload }
@@ -283,6 +284,20 @@ test "random scripts print the model's answers, and the store reopens as the mod
     }
 
     expect run_command("show db").stdout == shown(state)
+  })
+}
+
+test "random scripts that act on their answers leave what running them alone would" with scenarios {
+  var rng = random.new(each(0..300))
+  workload = Workload.draw(edit rng)
+  scenarios.run(main, autostart: false, () => {
+    var state = run_checked(Model {}, workload.setup()).committed()
+    for _ in 0..4 {
+      var statements = reactive.draw_script(workload, edit rng, 120)
+      if rng.below(4) == 0 { statements.push(:crash) }
+      state = run_checked(state, statements).committed()
+      expect run_command("show db").stdout == shown(state)
+    }
   })
 }
 

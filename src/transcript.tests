@@ -1,20 +1,32 @@
 // Reads what a run printed, as its user would, and checks it against the script and the model.
 import ./engine { Request }
 import ./model { Listing, Model }
-import ./operation { Answer }
-import ./script { Call, Command, Statement }
+import ./operation { Answer, Operation }
+import ./script { Call, Command, Condition, Statement }
 
 // The only word in a workload that needs quotes is the empty one.
 fn word(item: Str) -> Text {
   if item.is_empty() { "''" } else { item }
 }
 
+fn call_text(call: Call) -> Text {
+  var text =
+    call.condition.map(condition => "if {condition.name} {condition.wording} then ") else ""
+  text.add("{call.operation.verb.word} {call.collection}")
+  if call.item_name is some(name) {
+    text.add(" the {name}")
+  } else if call.operation.verb.takes_item {
+    text.add(" {word(call.operation.item)}")
+  }
+
+  if call.answer_name is some(name) { text.add(" as {name}") }
+  text
+}
+
 fn command_text(command: Command) -> Text {
   match command {
     :begin => "begin"
-    :perform(Call { collection, operation, .. }) if operation.verb.takes_item =>
-      "{operation.verb.word} {collection} {word(operation.item)}"
-    :perform(Call { collection, operation, .. }) => "{operation.verb.word} {collection}"
+    :perform(call) => call_text(call)
     :abort_if(condition) => "if {condition.name} {condition.wording} then abort"
     :commit => "commit"
     :abort => "abort"
@@ -34,7 +46,7 @@ pub fn script_text(statements: [Statement]) -> Text {
   statements.map(statement => "{statement_text(statement)}\n").join("")
 }
 
-fn answer_text(answer: Answer) -> Text {
+pub fn answer_text(answer: Answer) -> Text {
   match answer {
     :number(number) => "{number}"
     :item(item) => "item {word(item)}"
@@ -56,12 +68,69 @@ pub fn shown(model: Model) -> Text {
 data Line { number: Int, command: Command }
 data Answered { request: Request, answer: Text }
 
-type Phase = between | running | waiting | deadlocked | cut_off
+// A run through a transaction's lines. Answers are kept as they're printed.
+data Try {
+  lines: List<Line> = [],  // those that it has reached
+  answered: List<Answered> = [],
+  named: Map<Text, Text> = Map(),
+}
+
+fn Try.passes(self, condition: Condition) -> Bool {
+  answer = @named.get(condition.name) else return false
+  (relation, some(operand)) = condition.wording.cut(' ') else panic("a test has two words")
+  if relation == "is" { return answer == operand }
+  if relation == "is-not" { return answer != operand }
+
+  (some(number), some(bound)) = (answer.to_int(), operand.to_int()) else panic("not numbers")
+  if relation == "below" { number < bound } else { number >= bound }
+}
+
+// Returns the plain command that a line comes to, or none if it's skipped.
+fn Try.plain(self, command: Command) -> Command? {
+  if command is :abort_if(condition) {
+    return if @passes(condition) { :abort } else { none }
+  }
+
+  :perform(call) = command else return command
+  if call.condition is some(condition) and not @passes(condition) { return none }
+
+  var item = copy call.operation.item
+  if call.item_name is some(name) {
+    item = (try @named.get(name)?.strip_prefix("item ")).replace("''", "")
+  }
+
+  :perform(Call { collection: call.collection, operation: Operation { ..call.operation, item } })
+}
+
+fn Try.note(edit self, line: Line, plain: Call, answer: Str) {
+  @answered.push(Answered { request: request_for(line, plain), answer })
+  if line.command is :perform(Call { answer_name: some(name), .. }) { @named[name] = answer }
+}
+
+fn request_for(line: Line, plain: Call) -> Request {
+  Request { line: line.number, collection: plain.collection, operation: plain.operation }
+}
+
+// Runs a committed transaction's lines once, alone, and returns what they're told.
+fn run_alone(edit state: Model, lines: [Line]) -> List<Answered> {
+  var alone = Try {}
+  for line in lines {
+    command = alone.plain(line.command)
+    expect command != :abort
+    if command is some(:perform(call)) {
+      alone.note(line, call, answer_text(state.run(request_for(line, call))))
+    }
+  }
+
+  alone.answered
+}
+
+type Phase = between | running | waiting | aborted_early | cut_off
 
 data Client {
   lines: Deque<Line> = Deque(),  // those that have had no outcome yet
   phase: Phase = :between,
-  answered: List<Answered> = [],
+  present: Try = Try {},
 }
 
 pub data Transcript {
@@ -126,9 +195,10 @@ fn Transcript.follow(edit self, line: Str) {
 // A reason quotes an answer that an unfinished transaction was given, and the line that asked.
 fn Transcript.check_reason(self, reason: Str) {
   holder = reason.cut(':').0
-  expect @clients[holder].answered.any(held => {
-    asked = statement_text(@statements[held.request.line - 1])
-    reason.starts_with("{asked} -> {held.answer} (line {held.request.line}), as ")
+  expect @clients[holder].present.answered.any(held => {
+    asked =
+      call_text(Call { collection: held.request.collection, operation: held.request.operation })
+    reason.starts_with("{holder}: {asked} -> {held.answer} (line {held.request.line}), as ")
   })
 }
 
@@ -143,30 +213,35 @@ fn Transcript.follow_client(edit self, name: Str, outcome: Str) {
     return client.force_abort(is_deadlock: outcome.contains("deadlock"))
   }
 
-  line = client.lines[0]
-  if outcome.starts_with("{command_text(line.command)} waits (it would answer ") {
+  command = client.present.plain(client.lines[0].command) else panic("not skipped: {outcome}")
+  if outcome.starts_with("{command_text(command)} waits (it would answer ") {
     client.phase = :waiting
     return
   }
 
-  client.lines.pop_front()
-  if line.command is :perform(Call { collection, operation, .. }) {
+  line = client.next_line()
+  if command is :perform(call) {
     (asked, answer) = outcome.cut_text(" -> ")
-    expect asked == command_text(line.command)
-    request = Request { line: line.number, collection, operation }
-    client.answered.push(Answered { request, answer: answer else "" })
+    expect asked == call_text(call)
+    client.present.note(line, call, answer else "")
     client.phase = :running
     return
   }
 
-  expect outcome == if line.command is :commit { "committed" } else { "aborted" }
-  client.phase = :between
-  answered = replace(edit client.answered, [])
-  if line.command is :commit {
+  expect outcome == if command is :commit { "committed" } else { "aborted" }
+  client.phase = if line.command is :abort_if(_) { :aborted_early } else { :between }
+  ended = replace(edit client.present, Try {})
+  if command is :commit {
     var state = @committed()
-    for step in answered { expect answer_text(state.run(step.request)) == step.answer }
+    expect run_alone(edit state, ended.lines) == ended.answered
     @states.push(state)
   }
+}
+
+fn Client.next_line(edit self) -> Line {
+  line = @lines.pop_front() else panic("a line had two outcomes")
+  @present.lines.push(line)
+  line
 }
 
 // A begin prints nothing.
@@ -174,17 +249,20 @@ fn Client.begin_if_next(edit self) {
   if @phase is :between and @lines.first()?.command == :begin {
     @lines.pop_front()
     @phase = :running
+    @present = Try {}
   }
 }
 
 fn Client.force_abort(edit self, is_deadlock: Bool) {
   if @phase is :waiting { @lines.pop_front() } else { expect not is_deadlock and @lines.is_empty() }
-  @phase = if is_deadlock { :deadlocked } else { :cut_off }
-  @answered = []
+  @phase = if is_deadlock { :aborted_early } else { :cut_off }
+  @present = Try {}
 }
 
 fn Client.skip(edit self, skipped: Str) {
-  line = @lines.pop_front() else panic("a line was skipped twice")
-  expect @phase is :deadlocked | :cut_off and skipped == command_text(line.command)
-  if @phase is :deadlocked and line.command is :commit | :abort { @phase = :between }
+  line = @next_line()
+  expect skipped == command_text(line.command)
+  expect @phase is :aborted_early | :cut_off
+    or (@phase is :running and @present.plain(line.command) is none)
+  if @phase is :aborted_early and line.command is :commit | :abort { @phase = :between }
 }
