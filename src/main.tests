@@ -69,6 +69,57 @@ test "only an abort that wasn't asked for makes the exit code 1" with scenarios 
   })
 }
 
+test "victims start over in the order of their aborts, and the exit code is 0" with scenarios {
+  text = """
+    create set seats
+    ann: begin retries 1
+    bob: begin retries 1
+    cy: begin retries 2
+    ann: size seats as n
+    bob: size seats as n
+    cy: size seats as n
+    ann: if n below 2 then add seats ann
+    ann: commit
+    bob: if n below 2 then add seats bob
+    bob: commit
+    cy: if n below 2 then add seats cy
+    cy: commit
+    """
+  stdout = """
+    created set seats
+    ann: size seats -> 0
+    bob: size seats -> 0
+    cy: size seats -> 0
+    ann: add seats ann waits (it would answer yes)
+      for bob: size seats -> 0 (line 6), as the order decides what size is seen
+      for cy: size seats -> 0 (line 7), as the order decides what size is seen
+    bob: add seats bob waits (it would answer yes)
+      for ann: size seats -> 0 (line 5), as the order decides what size is seen
+      for cy: size seats -> 0 (line 7), as the order decides what size is seen
+    bob: aborted to end a deadlock (bob waits for ann waits for bob)
+      will retry (1 of 1) after ann
+    cy: add seats cy waits (it would answer yes)
+      for ann: size seats -> 0 (line 5), as the order decides what size is seen
+    cy: aborted to end a deadlock (cy waits for ann waits for cy)
+      will retry (1 of 2) after ann
+    ann: add seats ann -> yes
+    ann: committed
+    bob: retrying
+    bob: size seats -> 1
+    bob: add seats bob -> yes
+    bob: committed
+    cy: retrying
+    cy: size seats -> 2
+    cy: if n below 2 then add seats cy skipped
+    cy: committed
+
+    """
+  scenarios.run(main, autostart: false, () => {
+    expect run_script(text) == CommandResult { stdout }
+    expect run_command("show db") == CommandResult { stdout: "set seats: ann bob\n" }
+  })
+}
+
 test "lines are answered as they arrive, and a power cut keeps what was answered" with scenarios {
   with_store(() => {
     process = start_command("run db")
@@ -355,7 +406,7 @@ fn large_setup() -> List<Statement> {
   large = "x".repeat(132_000)
   [
     :create("q", :queue),
-    :in_transaction("t", :begin),
+    :in_transaction("t", :begin(none)),
     ask("t", :add, large),
     :in_transaction("t", :commit),
   ]
@@ -363,10 +414,10 @@ fn large_setup() -> List<Statement> {
 
 // The first part sets off a checkpoint, while ann is unfinished and bob has just committed.
 fn growing_parts() -> List<List<Statement>> {
-  var first: List<Statement> = [:in_transaction("ann", :begin), ask("ann", :add, "a")]
+  var first: List<Statement> = [:in_transaction("ann", :begin(none)), ask("ann", :add, "a")]
   for ending in [script.Command.abort, :abort, :abort, :commit] {
     first += [
-      :in_transaction("bob", :begin),
+      :in_transaction("bob", :begin(none)),
       ask("bob", :take_first),
       :in_transaction("bob", ending),
     ]

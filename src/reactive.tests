@@ -14,7 +14,7 @@ pub fn draw_script(workload: Workload, edit rng: Rng, length: Int) -> List<State
   var statements = workload.script(edit rng, length), names = Map<Text, List<Named>>()
   for edit statement in statements {
     if edit statement is :in_transaction(client, command) {
-      if command is :begin { names[client] = [] }
+      if command is :begin(_) { names[client] = [] }
       :perform(plain) = command else continue
       edit named = names[client]
       command = if not named.is_empty() and rng.below(8) == 0 {

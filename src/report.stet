@@ -6,6 +6,7 @@ import ./database { Database, Record, Undo }
 import ./engine { AbortCause, Event, Request }
 import ./log_format { Contents }
 import ./operation { Answer, Operation }
+import ./retries { Retry }
 import ./script { Call, Command, Condition, quote }
 import ./store { Recovery }
 
@@ -30,6 +31,11 @@ pub fn add_event(edit output: Text, event: Event) {
       for undo in undone { output.add("{undo_line(undo)}\n") }
     }
   }
+}
+
+pub fn retry_line(retry: Retry, other: Str) -> Text {
+  digits = retry.limit.digits
+  "  will retry ({retry.number} of {digits[digits.skip(0, "0")..]}) after {quote(other)}\n"
 }
 
 table clash_text(clash: Clash) -> Str {
@@ -89,7 +95,8 @@ fn call_text(call: Call) -> Text {
 // Returns all of a command's words, as they're written.
 pub fn command_text(command: Command) -> Text {
   match command {
-    :begin => "begin"
+    :begin(none) => "begin"
+    :begin(some(limit)) => "begin retries {limit.digits}"
     :perform(call) => call_text(call)
     :abort_if(condition) => "{condition_text(condition)} abort"
     :commit => "commit"

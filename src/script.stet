@@ -16,7 +16,12 @@ pub data Call {
   condition: Condition? = none,
 }
 
-pub type Command = begin | perform(Call) | abort_if(Condition) | commit | abort
+// `digits` is the count as it's written, for printing.
+pub data RetryLimit { count: Int, digits: Text }
+
+pub type Command = begin(RetryLimit?) | perform(Call) | abort_if(Condition) | commit | abort
+
+pub data Line { number: Int, command: Command }
 
 pub type Statement =
   | create(collection: Text, kind: Kind)
@@ -49,6 +54,10 @@ pub fn parse(line: [u8]) -> Statement? {
 }
 
 fn parse_command(word: Str, arguments: [Text]) -> Command {
+  if word == "begin" and arguments is ["retries", ..] {
+    return :begin(parse_limit(arguments[1..]) else fail expected("begin retries N"))
+  }
+
   if boundary(word) is some(command) {
     if not arguments.is_empty() { fail expected("nothing after {word}") }
     return command
@@ -141,6 +150,11 @@ fn parse_answer(words: [Text]) -> Answer? {
   }
 }
 
+fn parse_limit(words: [Text]) -> RetryLimit? {
+  [digits] = words else return none
+  RetryLimit { count: try parse_number(digits), digits }
+}
+
 // Nothing is ever counted up to the largest Int, so any larger number acts just as that one does.
 fn parse_number(digits: Str) -> Int? {
   if digits.is_empty() or not digits.bytes.all(byte => byte.is_digit()) { return none }
@@ -148,7 +162,7 @@ fn parse_number(digits: Str) -> Int? {
 }
 
 table boundary(word: Str) -> Command? {
-  "begin"  => :begin
+  "begin"  => :begin(none)
   "commit" => :commit
   "abort"  => :abort
   else     => none

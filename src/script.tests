@@ -7,7 +7,7 @@ fn adding(item: Str) -> Statement {
 
 expect parse("  # only a comment") is none
 expect parse("create bag stock") == :create("stock", :bag)
-expect parse("ann: begin  # why") == :in_transaction("ann", :begin)
+expect parse("ann: begin  # why") == :in_transaction("ann", :begin(none))
 expect parse("ann: add c 'two words'") == adding("two words")
 
 expect parse("ann: take-first c") == :in_transaction("ann", :perform(Call {
@@ -107,6 +107,13 @@ test "a malformed condition says what was expected" {
   }
 
   expect complaint("ann: if n is 1 then add c") == "expected add COLLECTION ITEM"
+}
+
+test "retries are a whole number from 0" {
+  expect parse("ann: begin retries 0")
+    == :in_transaction("ann", :begin(RetryLimit { count: 0, digits: "0" }))
+  expect complaint("ann: begin retries {each("", "-1", "+1", "x", "1 2")}")
+    == "expected begin retries N"
 }
 
 fn check_quoting(item: Str) {

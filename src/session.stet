@@ -2,22 +2,22 @@
 // its later lines are held back, and everyone else's go ahead.
 import ./answers { Answers }
 import ./database { Database, Record }
-import ./engine { Engine, Request }
+import ./engine { AbortCause, Engine, Request }
 import ./names { Names }
 import ./operation { Kind, supports }
 import ./report
-import ./script { Call, Command, ScriptError, quote }
-
-data Line { number: Int, command: Command }
+import ./retries { Retries }
+import ./script { Call, Command, Line, ScriptError, quote }
 
 pub type Session {
   pub readonly engine: Engine,
-  // True once a transaction has been aborted without asking to be.
+  // True once a transaction has been aborted without asking to be, and won't be retried.
   pub readonly has_forced_abort: Bool = false,
   // The clients that are between a begin and an end as the script is written. That doesn't depend
   // on who waits, so a mistake is found as soon as its line is read.
   begun: Map<Text, Names> = Map(),
-  answers: Map<Text, Answers> = Map(),  // of each transaction that's unfinished in the engine
+  answers: Map<Text, Answers> = Map(),  // of each try that's unfinished in the engine
+  retries: Retries = Retries(),
   backlogs: Map<Text, Deque<Line>> = Map(),
   ready: Deque<Text> = Deque(),  // clients that may be able to go on with their backlogs
   pub readonly output: Text = "",
@@ -44,11 +44,22 @@ pub fn Session.submit(edit self, line_number: Int, name: Str, take command: Comm
   @admit(name, command)
   @backlogs.get_or_insert(name, Deque()).push_back(Line { number: line_number, command })
   @ready.push_back(name)
-  while @ready.pop_front() is some(client) { @work_off_backlog(client) }
+  loop {
+    while @ready.pop_front() is some(client) { @work_off_backlog(client) }
+
+    // Victims go last. One that started over in the way of a transaction which could have ended
+    // might make that the next victim, and so on round, with nobody committing.
+    (victim, lines) = @retries.start_next() else return
+    @start_over(victim, lines)
+  }
 }
 
 // Ends the script, which aborts whatever it left unfinished.
 pub fn Session.finish(edit self) {
+  for name, edit backlog in @backlogs {
+    if @retries.is_held(name) { backlog.retain(line => not @retries.has_reached(name, line)) }
+  }
+
   @engine.abort_all()
   @report_events()
   for name, backlog in replace(edit @backlogs, Map()) {
@@ -57,12 +68,12 @@ pub fn Session.finish(edit self) {
 }
 
 fn Session.admit(edit self, name: Str, command: Command) {
-  if command is not :begin and not @begun.has(name) {
+  if command is not :begin(_) and not @begun.has(name) {
     fail ScriptError { message: "{quote(name)} hasn't begun" }
   }
 
   match command {
-    :begin => {
+    :begin(_) => {
       if @begun.has(name) {
         fail ScriptError { message: "{quote(name)} has already begun" }
       }
@@ -84,11 +95,12 @@ fn Session.admit(edit self, name: Str, command: Command) {
 }
 
 fn Session.work_off_backlog(edit self, name: Str) {
-  while not @engine.is_waiting(name) {
+  while not @engine.is_waiting(name) and not @retries.is_held(name) {
     edit backlog = @backlogs.get(name) else return
     line = backlog.pop_front() else panic("an empty backlog was kept")
     if backlog.is_empty() { @backlogs.swap_remove(name) }
 
+    @retries.reach(name, line)
     @run(name, line)
     @report_events()
   }
@@ -96,7 +108,10 @@ fn Session.work_off_backlog(edit self, name: Str) {
 
 fn Session.run(edit self, name: Str, line: Line) {
   match line.command {
-    :begin => @begin(name)
+    :begin(limit) => {
+      @begin_try(name)
+      if limit is some(given) { @retries.allow(name, given) }
+    }
     // The rest of an aborted transaction mustn't run, or half of it could commit.
     _ if not @engine.is_unfinished(name) => @skip(name, line.command)
     :perform(call) => @perform(name, line.number, call)
@@ -110,9 +125,16 @@ fn Session.run(edit self, name: Str, line: Line) {
   }
 }
 
-fn Session.begin(edit self, name: Str) {
+fn Session.begin_try(edit self, name: Str) {
   @engine.begin(name)
   @answers[name] = Answers()
+}
+
+fn Session.start_over(edit self, name: Str, take lines: List<Line>) {
+  @output.add("{quote(name)}: retrying\n")
+  edit backlog = @backlogs.get_or_insert(name, Deque())
+  while lines.pop() is some(line) { backlog.push_front(line) }
+  @ready.push_back(name)
 }
 
 fn Session.perform(edit self, name: Str, line_number: Int, call: Call) {
@@ -129,11 +151,38 @@ fn Session.skip(edit self, name: Str, command: Command) {
 fn Session.report_events(edit self) {
   for event in @engine.take_events() {
     report.add_event(edit @output, event)
-    if event is :answered(name, step) { @answers[name].receive(step.answer) }
-    if event is :committed(name) | :aborted(name, _, _) { @answers.swap_remove(name) }
-    if event is :aborted(_, :deadlock(_) | :left_unfinished, _) { @has_forced_abort = true }
+    match event {
+      :answered(name, step) => @answers[name].receive(step.answer)
+      :waiting(_, _, _) => {}
+      :committed(name) => {
+        @end_try(name)
+        @retries.forget(name)
+      }
+      :aborted(name, cause, _) => {
+        @end_try(name)
+        @retry_or_give_up(name, cause)
+      }
+    }
+
     if event is :answered(name, _) | :aborted(name, _, _) and @backlogs.has(name) {
       @ready.push_back(name)
     }
   }
+}
+
+fn Session.end_try(edit self, name: Str) {
+  @answers.swap_remove(name)
+  @retries.free_victims_of(name)
+}
+
+fn Session.retry_or_give_up(edit self, name: Str, cause: AbortCause) {
+  if cause is :deadlock(cycle) and @retries.hold(name, cycle[1]) is some(retry) {
+    @output.add(report.retry_line(retry, cycle[1]))
+
+    // The next try is begun at once, with no locks, so that the end of the script aborts it too.
+    return @begin_try(name)
+  }
+
+  @retries.forget(name)
+  if cause is not :requested { @has_forced_abort = true }
 }

@@ -245,7 +245,7 @@ test "a line that uses a skipped line's name is skipped, and one that runs appea
 test "a conditional abort counts as asked for, and skips the lines up to the next begin" {
   text = """
     create bag stock
-    ann: begin
+    ann: begin retries 3
     ann: add stock bolt
     ann: count stock bolt as n
     ann: if n at-least 2 then abort
@@ -334,6 +334,87 @@ test "a conditional abort doesn't end the transaction as it's written" {
     == "no earlier line of this transaction names m"
   expect complaint("{aborted}t: if n below \"007\" then size q as m\nt: abort")
     .ends_with("t: if n below 007 then size q as m skipped\nt: abort skipped")
+}
+
+test "a retry keeps its line numbers, and with none left the victim is skipped" {
+  text = """
+    create set a
+    create set b
+    ann: begin
+    bob: begin retries 1
+    cy: begin
+    ann: size a
+    bob: size a
+    ann: add a x
+    bob: add a y
+    ann: commit
+    cy: add b z
+    cy: contains a y
+    bob: size b
+    bob: commit
+    cy: commit
+    """
+  expect transcript(text) == """
+    created set a
+    created set b
+    ann: size a -> 0
+    bob: size a -> 0
+    ann: add a x waits (it would answer yes)
+      for bob: size a -> 0 (line 7), as the order decides what size is seen
+    bob: add a y waits (it would answer yes)
+      for ann: size a -> 0 (line 6), as the order decides what size is seen
+    bob: aborted to end a deadlock (bob waits for ann waits for bob)
+      will retry (1 of 1) after ann
+    ann: add a x -> yes
+    ann: committed
+    bob: retrying
+    bob: size a -> 1
+    bob: add a y -> yes
+    cy: add b z -> yes
+    cy: contains a y waits (it would answer yes)
+      for bob: add a y -> yes (line 9), as the order decides whether the item is found
+    bob: size b waits (it would answer 1)
+      for cy: add b z -> yes (line 11), as the order decides what size is seen
+    bob: aborted to end a deadlock (bob waits for cy waits for bob)
+      undo: remove a y
+    cy: contains a y -> no
+    bob: commit skipped
+    cy: committed
+    """
+  expect finished(text).has_forced_abort
+}
+
+test "the end of a script aborts a victim that's held, and doesn't retry it" {
+  text = """
+    create set tags
+    ann: begin
+    bob: begin retries 5
+    ann: add tags red
+    bob: add tags blue
+    ann: contains tags blue
+    bob: contains tags red as seen
+    bob: if seen is no then add tags green
+    bob: commit
+    """
+  expect transcript(text) == """
+    created set tags
+    ann: add tags red -> yes
+    bob: add tags blue -> yes
+    ann: contains tags blue waits (it would answer yes)
+      for bob: add tags blue -> yes (line 5), as the order decides whether the item is found
+    bob: contains tags red waits (it would answer yes)
+      for ann: add tags red -> yes (line 4), as the order decides whether the item is found
+    bob: aborted to end a deadlock (bob waits for ann waits for bob)
+      undo: remove tags blue
+      will retry (1 of 5) after ann
+    ann: contains tags blue -> no
+    ann: aborted, as the script ended
+      undo: remove tags red
+    bob: aborted, as the script ended
+    bob: if seen is no then add tags green skipped
+    bob: commit skipped
+    """
+  expect finished(text).has_forced_abort
 }
 
 type Client = ann | bob | cy

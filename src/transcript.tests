@@ -25,7 +25,8 @@ fn call_text(call: Call) -> Text {
 
 fn command_text(command: Command) -> Text {
   match command {
-    :begin => "begin"
+    :begin(none) => "begin"
+    :begin(some(limit)) => "begin retries {limit.count}"
     :perform(call) => call_text(call)
     :abort_if(condition) => "if {condition.name} {condition.wording} then abort"
     :commit => "commit"
@@ -246,7 +247,7 @@ fn Client.next_line(edit self) -> Line {
 
 // A begin prints nothing.
 fn Client.begin_if_next(edit self) {
-  if @phase is :between and @lines.first()?.command == :begin {
+  if @phase is :between and @lines.first()?.command == :begin(none) {
     @lines.pop_front()
     @phase = :running
     @present = Try {}

@@ -41,7 +41,7 @@ pub fn Workload.pick(self, edit rng: Rng) -> (Text, Operation) {
 
 // Returns a script that creates the collections, and commits what they start with.
 pub fn Workload.setup(self) -> List<Statement> {
-  var statements: List<Statement> = [:in_transaction("setup", :begin)]
+  var statements: List<Statement> = [:in_transaction("setup", :begin(none))]
   for name, listing in @start {
     statements.push(:create(name, listing.kind))
     for item in listing.items {
@@ -58,7 +58,7 @@ pub fn Workload.script(self, edit rng: Rng, length: Int) -> List<Statement> {
   var statements = List<Statement>(), begun = Set<Text>()
   while statements.size < length {
     name = "t{rng.below(4)}"
-    if begun.add(name) { statements.push(:in_transaction(name, :begin)) }
+    if begun.add(name) { statements.push(:in_transaction(name, :begin(none))) }
     (collection, operation) = @pick(edit rng)
     statement: Statement = match rng.below(24) {
       0 => :checkpoint

@@ -1,0 +1,61 @@
+// What a deadlock's victim needs to start over: its lines, its retries, and whom it's held for.
+import ./script { Line, RetryLimit }
+
+// Retry `number` of at most `limit`.
+pub data Retry { number: Int, limit: RetryLimit }
+
+data Plan {
+  limit: RetryLimit,
+  used: Int = 0,
+  lines: List<Line> = [],  // those that the latest try has reached
+  furthest_line: Int = 0,  // the number of the last that any try has reached
+  is_held: Bool = false,   // from a deadlock until the next try starts
+}
+
+pub type Retries {
+  plans: Map<Text, Plan> = Map(),  // of the unfinished transactions that began with retries
+  victims_by_other: Map<Text, List<Text>> = Map(),  // in the order of their aborts
+  freed: Deque<Text> = Deque(),  // victims that only await their turn
+}
+
+pub fn Retries.new() -> Retries { Retries {} }
+
+pub fn Retries.allow(edit self, name: Str, limit: RetryLimit) { @plans[name] = Plan { limit } }
+pub fn Retries.forget(edit self, name: Str) { @plans.swap_remove(name) }
+
+pub fn Retries.is_held(self, name: Str) -> Bool { @plans.get(name) is some(plan) and plan.is_held }
+
+pub fn Retries.has_reached(self, name: Str, line: Line) -> Bool {
+  line.number <= @plans[name].furthest_line
+}
+
+pub fn Retries.reach(edit self, name: Str, line: Line) {
+  edit plan = @plans.get(name) else return
+  plan.lines.push(line)
+  plan.furthest_line = max(plan.furthest_line, line.number)
+}
+
+// Holds a victim until the other's present try ends, or returns none if it has no retries left.
+pub fn Retries.hold(edit self, victim: Str, other: Str) -> Retry? {
+  edit plan = @plans.get(victim) else return none
+  if plan.used >= plan.limit.count { return none }
+
+  plan.used += 1
+  plan.is_held = true
+  @victims_by_other.get_or_insert(other, []).push(victim)
+  Retry { number: plan.used, limit: plan.limit }
+}
+
+pub fn Retries.free_victims_of(edit self, other: Str) {
+  victims = @victims_by_other.swap_remove(other) else return
+  for victim in take victims { @freed.push_back(victim) }
+}
+
+// Returns the next victim to start over, and the lines that it has to run again.
+pub fn Retries.start_next(edit self) -> (Text, List<Line>)? {
+  victim = try @freed.pop_front()
+  edit plan = @plans[victim]
+  plan.is_held = false
+  lines = replace(edit plan.lines, [])
+  (victim, lines)
+}
