@@ -338,7 +338,8 @@ test "random scripts print the model's answers, and the store reopens as the mod
   })
 }
 
-test "random scripts that act on their answers leave what running them alone would" with scenarios {
+test "random scripts with conditions and retries leave what running them alone would"
+    with scenarios {
   var rng = random.new(each(0..300))
   workload = Workload.draw(edit rng)
   scenarios.run(main, autostart: false, () => {

@@ -1,9 +1,9 @@
-// Random scripts that act on their answers.
+// Random scripts that act on their answers, and retry.
 import random { Rng }
 import ./engine { Request }
 import ./model { Model }
 import ./operation { Answer }
-import ./script { Call, Condition, Statement, Test }
+import ./script { Call, Condition, RetryLimit, Statement, Test }
 import ./transcript { answer_text }
 import ./workload { Workload }
 
@@ -14,7 +14,12 @@ pub fn draw_script(workload: Workload, edit rng: Rng, length: Int) -> List<State
   var statements = workload.script(edit rng, length), names = Map<Text, List<Named>>()
   for edit statement in statements {
     if edit statement is :in_transaction(client, command) {
-      if command is :begin(_) { names[client] = [] }
+      if command is :begin(_) {
+        names[client] = []
+        count = rng.below(5)
+        if count < 4 { command = :begin(RetryLimit { count, digits: "{count}" }) }
+      }
+
       :perform(plain) = command else continue
       edit named = names[client]
       command = if not named.is_empty() and rng.below(8) == 0 {

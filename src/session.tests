@@ -417,6 +417,146 @@ test "the end of a script aborts a victim that's held, and doesn't retry it" {
   expect finished(text).has_forced_abort
 }
 
+// The clients begin, and then take turns to send one line each.
+fn in_step(clients: Int, lines: [Str]) -> Text {
+  var text = ""
+  for line in lines {
+    for client in 0..clients { text.add("t{client}: {line.replace("ME", "t{client}")}\n") }
+  }
+
+  text
+}
+
+fn size_of(session: Session, collection: Str) -> Int {
+  session.engine.database.collections[collection].tally.size
+}
+
+test "of twenty orders for ten widgets, ten commit" {
+  stock =
+    "create bag stock\ncreate set orders\ns: begin\n{"s: add stock w\n".repeat(10)}s: commit\n"
+  order = ["begin", "remove stock w as got", "if got is no then abort", "add orders ME", "commit"]
+  session = finished(stock + in_step(20, order))
+  expect size_of(session, "orders") == 10 and size_of(session, "stock") == 0
+  expect not session.has_forced_abort
+}
+
+// The victims start over before their commits have arrived, so each round of tries seats one more.
+fn twenty_bookings(retries: Int) -> Session {
+  booking = ["size seats as n", "if n below 12 then add seats ME", "commit"]
+  finished("create set seats\n{in_step(20, ["begin retries {retries}"])}{in_step(20, booking)}")
+}
+
+test "twenty bookings fill twelve seats, given enough retries" {
+  session = twenty_bookings(retries: 11)
+  expect size_of(session, "seats") == 12 and session.output.count(": committed") == 20
+  expect not session.has_forced_abort
+
+  impatient = twenty_bookings(retries: 1)
+  expect size_of(impatient, "seats") == 3 and impatient.has_forced_abort
+}
+
+// If bob started over before ann's commit, he'd make her the next victim, and so on round.
+test "a victim's abort frees its own victims, who let the winner go on first" {
+  text = """
+    create set s
+    create queue q
+    ann: begin retries 9
+    bob: begin retries 099999999999999999999
+    cy: begin retries 9
+    cy: size s
+    cy: add q cy
+    bob: size s
+    ann: size s
+    cy: add s cy
+    bob: add q bob
+    bob: add s bob
+    bob: commit
+    ann: abort
+    ann: begin retries 9
+    ann: contains s z
+    ann: add q ann
+    ann: add s ann
+    ann: commit
+    cy: add s z
+    cy: commit
+    """
+  output = transcript(text)
+  expect output.contains("  will retry (1 of 99999999999999999999) after cy\n")
+  expect output.cut_text("  will retry (1 of 9) after ann\n").1 == """
+    ann: add q ann -> ok
+    ann: add s ann -> yes
+    ann: committed
+    bob: retrying
+    bob: size s -> 1
+    bob: add q bob -> ok
+    bob: add s bob -> yes
+    bob: committed
+    cy: retrying
+    cy: size s -> 2
+    cy: add q cy -> ok
+    cy: add s cy -> yes
+    cy: add s z -> yes
+    cy: committed
+    """
+}
+
+// Bob's first try names `seen`, and then loses to ann.
+const bob_is_held = """
+  create set s
+  ann: begin
+  bob: begin retries 2
+  bob: add s b
+  bob: contains s flag as flag
+  bob: if flag is no then contains s z as seen
+  ann: add s a
+  ann: contains s b
+  bob: contains s a
+  bob: if seen is no then add s stale
+
+  """
+
+test "a retry forgets the answers of the try before" {
+  expect transcript("{bob_is_held}ann: add s flag\nann: commit\nbob: commit").ends_with("""
+    bob: contains s flag -> yes
+    bob: if flag is no then contains s z as seen skipped
+    bob: contains s a -> yes
+    bob: if seen is no then add s stale skipped
+    bob: committed
+    """)
+}
+
+test "a held victim skips what no try has reached, and a waiting try skips all that it hasn't" {
+  waiting =
+    "{bob_is_held}cy: begin\ncy: add s flag\nann: commit\nbob: commit\nbob: begin retries 0\n"
+  unreached = """
+    bob: if seen is no then add s stale skipped
+    bob: commit skipped
+    bob: begin retries 0 skipped
+    """
+  expect transcript(waiting).ends_with("bob: contains s a skipped\n{unreached}")
+
+  // Cy's wait comes first this time, as dan holds up bob's second try.
+  held_again = """
+    {bob_is_held}dan: begin
+    dan: contains s b
+    cy: begin
+    cy: add s flag
+    ann: commit
+    cy: add s b
+    dan: commit
+    bob: commit
+    bob: begin retries 0
+    """
+  expect transcript(held_again).cut_text("  will retry (2 of 2) after cy\n").1 == """
+    cy: add s b -> yes
+    bob: aborted, as the script ended
+    cy: aborted, as the script ended
+      undo: remove s b
+      undo: remove s flag
+    {unreached}
+    """
+}
+
 type Client = ann | bob | cy
 
 table Action | text: Str {

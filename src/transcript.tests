@@ -126,22 +126,29 @@ fn run_alone(edit state: Model, lines: [Line]) -> List<Answered> {
   alone.answered
 }
 
-type Phase = between | running | waiting | aborted_early | cut_off
+type Phase = between | running | waiting | held | aborted_early | cut_off
 
 data Client {
   lines: Deque<Line> = Deque(),  // those that have had no outcome yet
   phase: Phase = :between,
   present: Try = Try {},
+  retries_allowed: Int = 0,
+  retries_used: Int = 0,
+  reached: Set<Int> = Set(),  // the numbers of the lines that any try has reached
 }
 
 pub data Transcript {
   statements: List<Statement>,
   states: List<Model>,  // at the start, and after each reported creation or commit
   clients: Map<Text, Client> = Map(),
+  // each victim and whom it's held for, in the order of their aborts
+  held: List<(Text, Text)> = [],
+  freed: Deque<Text> = Deque(),
+  promise: Text? = none,  // the line that has to follow a victim's undo lines
   has_forced_abort: Bool = false,
 }
 
-// Expects that each client's lines had one outcome each, in order, and that each committed
+// Expects that each client's lines had one outcome in each try, in order, and that each committed
 // transaction was told what it would have been told alone. `crash` can only be the last statement.
 pub fn check(start: Model, statements: [Statement], output: Str) -> Transcript {
   var transcript = Transcript { statements, states: [start] }
@@ -158,11 +165,13 @@ pub fn check(start: Model, statements: [Statement], output: Str) -> Transcript {
     if statement is :create(name, _) { expect transcript.committed().collections.has(name) }
   }
 
-  // Only a crash leaves anything unfinished, and only a wait holds lines back.
+  expect transcript.freed.is_empty() and transcript.promise is none
+
+  // Only a crash leaves anything unfinished, and only a wait or a deadlock holds lines back.
   for _, edit client in transcript.clients {
     client.begin_if_next()
-    expect client.lines.is_empty() or client.phase is :waiting
-    expect statements.last() == :crash or client.phase is not :running | :waiting
+    expect client.lines.is_empty() or client.phase is :waiting | :held
+    expect statements.last() == :crash or client.phase is not :running | :waiting | :held
   }
 
   transcript
@@ -176,6 +185,11 @@ pub fn Transcript.exit_code(self) -> Int {
 
 fn Transcript.follow(edit self, line: Str) {
   if line.starts_with("  undo: ") { return }
+  if @promise.take() is some(promise) {
+    expect line == promise
+    return
+  }
+
   if line.strip_prefix("  for ") is some(reason) { return @check_reason(reason) }
   if line.cut_text(": ") is (name, some(outcome)) { return @follow_client(name, outcome) }
 
@@ -208,12 +222,23 @@ fn Transcript.follow_client(edit self, name: Str, outcome: Str) {
   client.begin_if_next()
   if outcome.strip_suffix(" skipped") is some(skipped) { return client.skip(skipped) }
 
-  expect client.phase is :running | :waiting
-  if outcome.starts_with("aborted to end a deadlock") or outcome == "aborted, as the script ended" {
-    @has_forced_abort = true
-    return client.force_abort(is_deadlock: outcome.contains("deadlock"))
+  if outcome == "retrying" {
+    expect client.phase is :held and @freed.pop_front() == name
+    client.phase = :running
+    return
   }
 
+  if outcome == "aborted, as the script ended" {
+    expect @freed.is_empty()
+    @has_forced_abort = true
+    return client.cut_off()
+  }
+
+  if outcome.strip_prefix("aborted to end a deadlock ") is some(cycle) {
+    return @follow_deadlock(name, other: cycle.split_text(" waits for ").list()[1])
+  }
+
+  expect client.phase is :running | :waiting
   command = client.present.plain(client.lines[0].command) else panic("not skipped: {outcome}")
   if outcome.starts_with("{command_text(command)} waits (it would answer ") {
     client.phase = :waiting
@@ -232,6 +257,7 @@ fn Transcript.follow_client(edit self, name: Str, outcome: Str) {
   expect outcome == if command is :commit { "committed" } else { "aborted" }
   client.phase = if line.command is :abort_if(_) { :aborted_early } else { :between }
   ended = replace(edit client.present, Try {})
+  @free_victims_of(name)
   if command is :commit {
     var state = @committed()
     expect run_alone(edit state, ended.lines) == ended.answered
@@ -239,24 +265,59 @@ fn Transcript.follow_client(edit self, name: Str, outcome: Str) {
   }
 }
 
+fn Transcript.follow_deadlock(edit self, name: Str, other: Str) {
+  @free_victims_of(name)
+  edit client = @clients[name]
+  expect client.phase is :waiting
+  _ = client.next_line()
+  lost = replace(edit client.present, Try {})
+  if client.retries_used == client.retries_allowed {
+    @has_forced_abort = true
+    client.phase = :aborted_early
+    return
+  }
+
+  client.retries_used += 1
+  client.phase = :held
+  for line in reverse lost.lines { client.lines.push_front(line) }
+  @held.push((name, other))
+  @promise = "  will retry ({client.retries_used} of {client.retries_allowed}) after {other}"
+}
+
+fn Transcript.free_victims_of(edit self, name: Str) {
+  for (victim, other) in @held {
+    if other == name { @freed.push_back(victim) }
+  }
+
+  @held.retain(((_, other)) => other != name)
+}
+
 fn Client.next_line(edit self) -> Line {
   line = @lines.pop_front() else panic("a line had two outcomes")
   @present.lines.push(line)
+  @reached.add(line.number)
   line
 }
 
 // A begin prints nothing.
 fn Client.begin_if_next(edit self) {
-  if @phase is :between and @lines.first()?.command == :begin(none) {
+  if @phase is :between and @lines.first()?.command is some(:begin(limit)) {
     @lines.pop_front()
     @phase = :running
     @present = Try {}
+    @retries_allowed = limit?.count else 0
+    @retries_used = 0
   }
 }
 
-fn Client.force_abort(edit self, is_deadlock: Bool) {
-  if @phase is :waiting { @lines.pop_front() } else { expect not is_deadlock and @lines.is_empty() }
-  @phase = if is_deadlock { :aborted_early } else { :cut_off }
+fn Client.cut_off(edit self) {
+  match @phase {
+    :waiting => @lines.pop_front()
+    :held => @lines.retain(line => not @reached.has(line.number))
+    else => { expect @phase is :running and @lines.is_empty() }
+  }
+
+  @phase = :cut_off
   @present = Try {}
 }
 
