@@ -38,7 +38,9 @@ fn with_names(take call: Call, workload: Workload, edit rng: Rng, edit named: Li
   var model = Model { collections: workload.start }
   likely = model.run(Request { line: 0, collection: call.collection, operation: call.operation })
 
-  if not named.is_empty() and rng.below(2) == 0 { call.condition = draw_condition(edit rng, named) }
+  if not named.is_empty() and rng.below(2) == 0 {
+    call.condition = Box.of(draw_condition(edit rng, named))
+  }
 
   items = named.filter(earlier => earlier.likely is :item(_) | :empty)
   if call.operation.verb.takes_item and rng.choice(items) is some(source) and rng.below(3) > 0 {

@@ -11,9 +11,9 @@ pub data Condition { name: Text, test: Test, wording: Text }
 pub data Call {
   collection: Text,
   operation: Operation,
-  item_name: Text? = none,    // from `the NAME`, which stands in for the operation's item
-  answer_name: Text? = none,  // from `as NAME`
-  condition: Condition? = none,
+  item_name: Text? = none,            // from `the NAME`, which stands in for the operation's item
+  answer_name: Text? = none,          // from `as NAME`
+  condition: Box<Condition>? = none,  // boxed, so that held-back lines stay small
 }
 
 // `digits` is the count as it's written, for printing.
@@ -125,7 +125,7 @@ fn parse_conditional(words: [Text]) -> Command {
   command = words[then_at + 1..]
   if command is ["abort"] { return :abort_if(condition) }
   verb = verb_for(command[0]) else fail expected("an operation, or just abort, after then")
-  :perform(Call { ..parse_call(verb, command[1..]), condition })
+  :perform(Call { ..parse_call(verb, command[1..]), condition: Box.of(condition) })
 }
 
 fn parse_test(words: [Text]) -> Test? {

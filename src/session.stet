@@ -42,8 +42,14 @@ pub fn Session.create(edit self, collection: Str, kind: Kind) {
 // Fails with a ScriptError, and does nothing, if the command makes no sense here.
 pub fn Session.submit(edit self, line_number: Int, name: Str, take command: Command) {
   @admit(name, command)
-  @backlogs.get_or_insert(name, Deque()).push_back(Line { number: line_number, command })
-  @ready.push_back(name)
+  line = Line { number: line_number, command }
+
+  // Between lines, only a client that's stopped has a backlog.
+  if @is_stopped(name) {
+    return @backlogs.get_or_insert(name, Deque()).push_back(line)
+  }
+
+  @run(name, line)
   loop {
     while @ready.pop_front() is some(client) { @work_off_backlog(client) }
 
@@ -94,19 +100,22 @@ fn Session.admit(edit self, name: Str, command: Command) {
   }
 }
 
+fn Session.is_stopped(self, name: Str) -> Bool {
+  @engine.is_waiting(name) or @retries.is_held(name)
+}
+
 fn Session.work_off_backlog(edit self, name: Str) {
-  while not @engine.is_waiting(name) and not @retries.is_held(name) {
+  while not @is_stopped(name) {
     edit backlog = @backlogs.get(name) else return
     line = backlog.pop_front() else panic("an empty backlog was kept")
     if backlog.is_empty() { @backlogs.swap_remove(name) }
 
-    @retries.reach(name, line)
     @run(name, line)
-    @report_events()
   }
 }
 
 fn Session.run(edit self, name: Str, line: Line) {
+  @retries.reach(name, line)
   match line.command {
     :begin(limit) => {
       @begin_try(name)
@@ -123,6 +132,8 @@ fn Session.run(edit self, name: Str, line: Line) {
     :commit => @engine.commit(name)
     :abort => @engine.abort(name)
   }
+
+  @report_events()
 }
 
 fn Session.begin_try(edit self, name: Str) {
