@@ -2,12 +2,19 @@
 // Nothing here runs: each function makes the calls that its claim is about.
 import ./collection { Collection, change_for, hold_the_same }
 import ./conflict { access_of, clash }
-import ./operation { Answer, Operation, supports }
+import ./operation { Answer, Operation, sort_given_by, supports }
 
 pub fn perform(edit target: Collection, operation: Operation) -> Answer {
   answer = target.answer(operation)
   if change_for(target.kind, operation, answer) is some(change) { target.apply(change) }
   answer
+}
+
+// So a condition is never refused for testing an answer that its operation could give.
+pub proof fn answer_is_of_its_sort(target: Collection, operation: Operation) {
+  require supports(target.kind, operation.verb)
+
+  claim target.answer(operation).sort() == sort_given_by(target.kind, operation.verb)
 }
 
 // Two operations clash exactly when the other order gives different answers or a different state.

@@ -37,6 +37,17 @@ pub fn Retries.reach(edit self, name: Str, line: Line) {
 
 // Holds a victim until the other's present try ends, or returns none if it has no retries left.
 pub fn Retries.hold(edit self, victim: Str, other: Str) -> Retry? {
+  // A victim is retried just when it has a retry left, and that uses one up.
+  claim (result is not none)
+    == ((old @plans).get(victim) is some(plan) and plan.used < plan.limit.count)
+  claim match result {
+    some(retry) => retry.number == (old @plans)[victim].used + 1
+      and @plans[victim].used == retry.number
+      and @is_held(victim)
+      and @victims_by_other.get(other)?.last() == victim
+    none => identical(self, old self)
+  }
+
   edit plan = @plans.get(victim) else return none
   if plan.used >= plan.limit.count { return none }
 
