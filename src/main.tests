@@ -238,6 +238,26 @@ test "recovery undoes a change from before a checkpoint, around what committed s
   })
 }
 
+test "a crash keeps nothing of a victim's tries, unless one of them committed" with scenarios {
+  deadlock = """
+    ann: begin
+    bob: begin retries 1
+    bob: take-first q as job
+    bob: add q the job
+    checkpoint
+    ann: contains q b
+    ann: count q a
+    bob: add q b
+    """
+  (rest, left) = each(("", "a"), ("ann: commit", "a"), ("bob: commit\nann: commit", "a b"))
+  with_store(() => {
+    result = run_script("{deadlock}\n{rest}\ncrash")
+    expect result.exit_code == 4 and result.stdout.contains("will retry (1 of 1) after ann")
+    power_loss()
+    expect run_command("show db").stdout == "queue q: {left}\n"
+  })
+}
+
 // Each piece is answered before the next is sent, so each is a write of its own. Ann overlaps the
 // other two and aborts.
 const pieces: List<Text> = [

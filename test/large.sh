@@ -30,6 +30,20 @@ if grep -q waits out; then fail "adds to a bag waited"; fi
 [ "$(size_of wide)" = 50000 ] || fail "the bag has the wrong size"
 rm -r db
 
+# A transaction moves a quarter of a million named jobs, loses a deadlock, and moves them again.
+awk 'BEGIN {
+  print "create queue jobs\ncreate set done\ncreate set flags\nann: begin"
+  for (i = 0; i < 250000; i++) print "ann: add jobs " i
+  print "ann: commit\nann: begin\nann: size flags\nbob: begin retries 1"
+  for (i = 0; i < 250000; i++) {
+    print "bob: take-first jobs as j" i "\nbob: if j" i " is-not item 7 then add done the j" i
+  }
+  print "ann: size done\nbob: add flags x\nbob: commit\nann: commit"
+}' | "$PROGRAM" run db > out
+grep -q '^bob: retrying' out || fail "the victim wasn't retried"
+[ "$(size_of jobs) $(size_of done)" = "0 249999" ] || fail "the jobs weren't moved just once"
+rm -r db
+
 # The log of a store that stays small is replaced as it grows.
 awk 'BEGIN {
   print "create queue churn"
