@@ -23,7 +23,7 @@ fn complaint(line: [u8]) -> Text {
 test "a line that's wrong says what was expected" {
   expect complaint("create list c") == "expected create set|bag|queue COLLECTION"
   expect complaint("ann: add c") == "expected add COLLECTION ITEM"
-  expect complaint("ann: size c x") == "expected size COLLECTION"
+  expect complaint(each("ann: size", "ann: size c x")) == "expected size COLLECTION"
   expect complaint("ann: commit now") == "expected nothing after commit"
   expect complaint("ann: pop c").starts_with("expected one of begin, commit, abort, add,")
   expect complaint(each("ann begin", "ann:", ": begin")).ends_with("or NAME: and a command")

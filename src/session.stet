@@ -16,7 +16,7 @@ pub type Session {
   // The clients that are between a begin and an end as the script is written. That doesn't depend
   // on who waits, so a mistake is found as soon as its line is read.
   begun: Map<Text, Names> = Map(),
-  answers: Map<Text, Answers> = Map(),  // of each try that's unfinished in the engine
+  answers: Map<Text, Answers> = Map(),  // of each unfinished try that has named any
   retries: Retries = Retries(),
   backlogs: Map<Text, Deque<Line>> = Map(),
   ready: Deque<Text> = Deque(),  // clients that may be able to go on with their backlogs
@@ -74,20 +74,16 @@ pub fn Session.finish(edit self) {
 }
 
 fn Session.admit(edit self, name: Str, command: Command) {
-  if command is not :begin(_) and not @begun.has(name) {
-    fail ScriptError { message: "{quote(name)} hasn't begun" }
+  edit names = @begun.get(name) else {
+    if command is not :begin(_) { fail ScriptError { message: "{quote(name)} hasn't begun" } }
+    @begun[name] = Names()
+    return
   }
 
   match command {
-    :begin(_) => {
-      if @begun.has(name) {
-        fail ScriptError { message: "{quote(name)} has already begun" }
-      }
-
-      @begun[name] = Names()
-    }
+    :begin(_) => fail ScriptError { message: "{quote(name)} has already begun" }
     :commit | :abort => @begun.swap_remove(name)
-    :abort_if(condition) => @begun[name].check(condition)
+    :abort_if(condition) => names.check(condition)
     :perform(call) => {
       kind = @engine.database.collections.get(call.collection)?.kind
         else fail ScriptError { message: "there's no collection {quote(call.collection)}" }
@@ -95,7 +91,7 @@ fn Session.admit(edit self, name: Str, command: Command) {
         fail ScriptError { message: "a {kind.name} has no {call.operation.verb.word}" }
       }
 
-      @begun[name].admit(call, kind)
+      names.admit(call, kind)
     }
   }
 }
@@ -118,7 +114,7 @@ fn Session.run(edit self, name: Str, line: Line) {
   @retries.reach(name, line)
   match line.command {
     :begin(limit) => {
-      @begin_try(name)
+      @engine.begin(name)
       if limit is some(given) { @retries.allow(name, given) }
     }
     // The rest of an aborted transaction mustn't run, or half of it could commit.
@@ -136,11 +132,6 @@ fn Session.run(edit self, name: Str, line: Line) {
   @report_events()
 }
 
-fn Session.begin_try(edit self, name: Str) {
-  @engine.begin(name)
-  @answers[name] = Answers()
-}
-
 fn Session.start_over(edit self, name: Str, take lines: List<Line>) {
   @output.add("{quote(name)}: retrying\n")
   edit backlog = @backlogs.get_or_insert(name, Deque())
@@ -149,9 +140,16 @@ fn Session.start_over(edit self, name: Str, take lines: List<Line>) {
 }
 
 fn Session.perform(edit self, name: Str, line_number: Int, call: Call) {
-  edit answers = @answers[name]
-  operation = answers.resolve(call) else return @skip(name, :perform(call))
-  if call.answer_name is some(answer_name) { answers.name_next(answer_name) }
+  resolved = match @answers.get(name) {
+    some(answers) => answers.resolve(call)
+    none => Answers().resolve(call)
+  }
+
+  operation = resolved else return @skip(name, :perform(call))
+  if call.answer_name is some(answer_name) {
+    @answers.get_or_insert(name, Answers()).name_next(answer_name)
+  }
+
   @engine.perform(name, Request { line: line_number, collection: call.collection, operation })
 }
 
@@ -163,7 +161,9 @@ fn Session.report_events(edit self) {
   for event in @engine.take_events() {
     report.add_event(edit @output, event)
     match event {
-      :answered(name, step) => @answers[name].receive(step.answer)
+      :answered(name, step) => if edit @answers.get(name) is some(answers) {
+        answers.receive(step.answer)
+      }
       :waiting(_, _, _) => {}
       :committed(name) => {
         @end_try(name)
@@ -191,7 +191,7 @@ fn Session.retry_or_give_up(edit self, name: Str, cause: AbortCause) {
     @output.add(report.retry_line(retry, cycle[1]))
 
     // The next try is begun at once, with no locks, so that the end of the script aborts it too.
-    return @begin_try(name)
+    return @engine.begin(name)
   }
 
   @retries.forget(name)
