@@ -44,13 +44,13 @@ fn with_names(take call: Call, workload: Workload, edit rng: Rng, edit named: Li
 
   items = named.filter(earlier => earlier.likely is :item(_) | :empty)
   if call.operation.verb.takes_item and rng.choice(items) is some(source) and rng.below(3) > 0 {
-    call.item_name = source.name
+    call.item_name = Box.of(source.name)
     call.operation.item = ""
   }
 
   if rng.below(4) > 0 {
     name = "n{named.size}"
-    call.answer_name = name
+    call.answer_name = Box.of(name)
     named.push(Named { name, likely })
   }
 

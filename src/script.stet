@@ -7,13 +7,14 @@ pub type Test = equals(Answer) | differs(Answer) | at_least(Int) | below(Int)
 // `wording` is the test as it's written, for printing.
 pub data Condition { name: Text, test: Test, wording: Text }
 
-// An operation as it's written.
+// An operation as it's written. The optional parts are boxed, so that plain lines stay small while
+// they're held back.
 pub data Call {
   collection: Text,
   operation: Operation,
-  item_name: Text? = none,            // from `the NAME`, which stands in for the operation's item
-  answer_name: Text? = none,          // from `as NAME`
-  condition: Box<Condition>? = none,  // boxed, so that held-back lines stay small
+  item_name: Box<Text>? = none,    // from `the NAME`, which stands in for the operation's item
+  answer_name: Box<Text>? = none,  // from `as NAME`
+  condition: Box<Condition>? = none,
 }
 
 // `digits` is the count as it's written, for printing.
@@ -80,7 +81,7 @@ fn parse_call(verb: Verb, arguments: [Text]) -> Call {
   var call = Call { collection, operation: Operation { verb } }, rest = arguments[1..]
   if verb.takes_item {
     if rest is ["the", _] | ["the", _, _, _] {
-      call.item_name = rest[1]
+      call.item_name = Box.of(rest[1])
       rest = rest[2..]
     } else {
       call.operation.item = rest.first() else fail expected_call(verb, arguments)
@@ -90,7 +91,7 @@ fn parse_call(verb: Verb, arguments: [Text]) -> Call {
 
   match rest {
     [] => {}
-    ["as", name] => call.answer_name = name
+    ["as", name] => call.answer_name = Box.of(name)
     else => fail expected_call(verb, arguments)
   }
 

@@ -35,7 +35,7 @@ test "a line that's wrong says what was expected" {
 // name.
 fn parts(command: Str) -> Text {
   some(:in_transaction(_, :perform(call))) = parse("ann: {command}") else panic("not an operation")
-  "{call.operation.item},{call.item_name else "-"},{call.answer_name else "-"}"
+  "{call.operation.item},{call.item_name?.value else "-"},{call.answer_name?.value else "-"}"
 }
 
 test parts {

@@ -120,6 +120,7 @@ fn Session.run(edit self, name: Str, line: Line) {
     // The rest of an aborted transaction mustn't run, or half of it could commit.
     _ if not @engine.is_unfinished(name) => @skip(name, line.command)
     :perform(call) => @perform(name, line.number, call)
+    // It has answers, since the first line that gives a name can't be skipped.
     :abort_if(condition) => if @answers[name].meet(condition) {
       @engine.abort(name)
     } else {
