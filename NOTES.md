@@ -24,7 +24,8 @@
    earlier try's, or another transaction's.
 8. The store ends as if each committed transaction's lines, conditions included, had run once, alone,
    in commit order, however many tries it took.
-9. A script with no names, conditions or retries prints the same as it did without them, as fast.
+9. A script that had no mistake before there were names, conditions and retries prints the same, as
+   fast.
 
 ## Other rules
 - Whether two operations conflict can depend on a bag's or a queue's copies, as well as on arguments

@@ -40,8 +40,9 @@ set tags: blue
 
 After a crash, `run` and `show` first undo what was unfinished, and say so on standard error.
 
-The exit code is 1 if a transaction was aborted without asking to be, 2 for a mistake in the command
-line or the script, 3 if the store is damaged or in use or a read or write fails, and 4 after `crash`.
+The exit code is 1 if a transaction was aborted without asking to be and wasn't retried, 2 for a
+mistake in the command line or the script, 3 if the store is damaged or in use or a read or write
+fails, and 4 after `crash`.
 
 ## Scripts
 Words are quoted as in a shell, and `#` begins a comment.
@@ -50,17 +51,53 @@ Words are quoted as in a shell, and `#` begins a comment.
 |-|-|
 | `create set C`, `create bag C`, `create queue C` | Creates the collection C, outside any transaction, unless it exists. |
 | `T: begin`, `T: commit`, `T: abort` | Begins or ends a transaction named T. The name can then be used again. |
+| `T: begin retries N` | Begins one that starts over if it's a deadlock's victim, N times at most. |
 | `T: add C ITEM` | A set answers `yes` if the item is new, or else `no`. A bag or a queue answers `ok`. |
 | `T: remove C ITEM` | Removes one copy from a set or a bag: `yes`, or `no` if there's none. |
 | `T: contains C ITEM` | `yes` or `no`. |
 | `T: count C ITEM`, `T: size C` | The number of copies of one item, or of all. |
 | `T: first C`, `T: take-first C` | Looks at, or takes, the front of a queue: `item ITEM` or `empty`. |
+| `T: if NAME TEST then COMMAND` | Runs an operation or `abort`, only if a named answer passes the test. |
 | `checkpoint` | Replaces the log by the present state. That also happens as it grows, and when a run ends. |
 | `crash` | Stops without aborting anything, so that you can watch `log` and recovery. |
 
 While a transaction waits, its later lines are held back and the others' go ahead. If its wait closes
-a cycle, it's aborted, and its lines are skipped up to its next `begin`. A mistake ends the script,
-and the end of a script aborts whatever is unfinished.
+a cycle, it's aborted, and unless it retries, its lines are skipped up to its next `begin`. A mistake
+ends the script as soon as its line is read, even if that would be held back or skipped. The end of a
+script aborts whatever is unfinished.
+
+### Names and conditions
+```text
+ann: begin retries 3
+ann: take-first jobs as job
+ann: if job is empty then abort
+ann: add done the job as new
+ann: if new is no then add repeats the job
+ann: commit
+```
+Any operation may end in `as NAME`, which names its answer for the later lines of that transaction.
+A name can be given once. `the NAME` may replace an ITEM, and means the item that a named `first` or
+`take-first` answered. `the` or `as` alone is still an item.
+
+TEST is `is ANSWER`, `is-not ANSWER`, `at-least N` or `below N`. ANSWER is written as it's printed
+(`no`, `3`, `empty`, `item 'a job'`), and N is a whole number from 0. It's a mistake to test for a sort
+of answer that the named operation never gives on its collection.
+
+A line is judged when its turn comes, after any wait. It's skipped, and locks nothing, if its test
+fails, if `the NAME` was `empty`, or if it uses a name whose own line was skipped. Otherwise it appears
+as the plain command, with the real item. A conditional abort counts as asked for, and the lines after
+it are skipped, including the plain `commit` or `abort` that has to come before the next `begin`.
+
+### Retries
+A victim with retries left prints `will retry (1 of N) after OTHER`, where OTHER is the one that it
+waited for in the cycle. It holds no locks, and its lines are held back, until OTHER's present try
+commits or is aborted. Once everyone else has gone as far as they can, it prints `retrying`, forgets
+its answers, and runs its lines again. Victims that are freed together go in the order of their aborts.
+The end of the script aborts a victim that's still held, and skips the lines that no try has reached.
+
+Victims can collide again. If twenty bookings each check a set's size and then add to it, and their
+commits all come last, each round of tries seats one more. Every wait is explained again in each round,
+so 400 such bookings for 200 seats take about 4 s, and print five million lines.
 
 ## What waits
 | These wait for each other | These don't |
@@ -121,6 +158,17 @@ that the rules hold for whole transactions, is only tested.
 - Only tested: that the locks keep every inverse possible, so that aborts and recovery do go through,
   and that a recovered queue is in commit order.
 
+**Conditions and retries** (src/answers.stet, src/retries.stet, src/laws.stet)
+- Given a try's named answers, a test passes just when it should, and never on a name with no answer.
+  An operation is skipped just when its test fails or `the NAME` has no item. Otherwise it's on the
+  item that it spells out, or the one that its name was given.
+- An answer is stored under the name that awaits it, and changes no other name's answer.
+- An operation's answer is always of the sort that its tests are checked against.
+- A victim is held for a retry just when it has one left, and that uses one up.
+- Only tested: that a try's named answers are its own, and never a "would answer" or an earlier try's;
+  which lines are mistakes; when a victim starts over, and with which lines; and that the store ends as
+  if each committed transaction's lines had run once, alone, in commit order.
+
 **The log** (src/engine.stet, src/runner.stet, src/store.stet, src/log_format.stet)
 - The engine's records add up to its database. This assumes that replaying a record returns. An
   answer comes with the record of its change, and a commit of any changes is logged.
@@ -141,7 +189,9 @@ that the rules hold for whole transactions, is only tested.
   operations by two transactions on a few small collections, and 8,000 random schedules of four
   transactions, with up to five items and three collections of a kind.
 - src/main.tests runs 1,200 random scripts through the whole program. It compares the printed answers,
-  those of held-back lines included, and the reopened store with the model.
+  those of held-back lines included, and the reopened store with the model. Another 1,200 have names,
+  conditions and retries. It runs each committed transaction's lines alone on the model, and checks
+  each skip, hold and retry.
 - It also tries simulated kills, power cuts and disk failures, mostly one at a time, on a fixed
   script, on six random ones, and on the checkpoint that a growing log sets off. test/large.sh has a
   real kill.
