@@ -1,14 +1,14 @@
 # Notes
 
 ## Open questions
-- **Who goes first when one ending frees both a victim and a waiter?** The ticket only orders the
-  victims. Here a victim starts over once everyone else has gone as far as they can, OTHER's next
-  transaction included. If it went first, three bookings could abort each other in turn until their
-  retries ran out.
-- **Which lines are printed as skipped when a later try is cut short?** The ticket says "the lines
-  that no try has reached" only of a victim that's still held. A try that's waiting when the script
-  ends, or that deadlocks with no retries left, is treated as any transaction is: all the lines after
-  its wait are skipped, even those that an earlier try reached.
+- **What if an unfinished transaction is using the empty collection that I drop?** The ticket only
+  refuses one that has items, but dropping this one would break rules 1, 3, 4 or 8. So it's refused
+  too, at once, and doesn't wait:
+  - `kept KIND C, as T is using it`, if T has had an answer from C, even one that changed nothing.
+  - `kept KIND C, as T may still use it`, if C is named in a line of T's that's held back, or that a
+    retry could run again, whatever that line's condition.
+- **Do unfinished changes count toward "has items"?** Here they do, and `it isn't empty` comes before
+  the other two reasons.
 
 ## Rules that must always hold
 1. Undoing my transaction takes back all of its changes, and never disturbs anyone else's.
@@ -26,6 +26,8 @@
    in commit order, however many tries it took.
 9. A script that had no mistake before there were names, conditions and retries prints the same, as
    fast.
+10. Once I'm told that a collection was dropped, no crash brings it back.
+11. A collection that's created under a dropped one's name acts just as one with a fresh name would.
 
 ## Other rules
 - Whether two operations conflict can depend on a bag's or a queue's copies, as well as on arguments
@@ -38,12 +40,16 @@
   `count` for 2 is no mistake, though it never passes.
 - A number in a script is any run of digits, however long, with no sign. Leading zeros don't count.
 - Every skipped line prints all its words, whatever the reason for skipping it.
-- Victims that different endings freed start over in the order of those endings.
+- A freed victim starts over once everyone else has gone as far as they can, OTHER's next transaction
+  included. Victims that different endings freed start over in the order of those endings.
+- A later try that's waiting when the script ends, or that deadlocks with no retries left, skips all
+  the lines after its wait, even those that an earlier try reached.
 - Names and items are UTF-8 with no NUL, as a shell's words are, and are compared byte for byte.
 - A script's lines may end in CR LF, but a byte-order mark isn't skipped.
 - `run` takes a folder with no log for a new store, even if it once had one.
-- A queue has no `remove`, and a set or a bag has no `first` or `take-first`. A collection can't be
-  dropped, and creating it again as another kind is a mistake.
+- A queue has no `remove`, and a set or a bag has no `first` or `take-first`. Creating a collection
+  that exists as another kind is a mistake.
+- A checkpoint lists the collections in the order that they were created, whatever has been dropped.
 - Of the waiters on a collection, the one that has waited longest is tried first. A wait is explained
   again whenever it gets a new holder or a new reason.
 - A cycle of waits counts as a deadlock even if some other transaction's commit might yet break it.
@@ -53,7 +59,8 @@
 - A command doesn't wait for a store that a run is using. It's refused at once.
 - After a crash or a failed run, `show` rewrites the log first, so that what it prints will last. It
   fails if it can't, as on a full disk.
-- A commit pays for one sync, so the damage that the next rule lets pass can lose reported commits.
+- A commit or a drop pays for one sync, so the damage that the next rule lets pass can lose reported
+  ones.
 - In a log that a crash or a failed run left, damage to the last write can't be told from an
   unfinished one, and is reported and dropped as one. So is damage that reaches the end and leaves
   none of its writes' headers. Such a log that's cut short is read as far as it goes. Any other damage
