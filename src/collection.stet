@@ -9,6 +9,7 @@ pub type Collection {
   pub readonly kind: Kind,
   pub readonly tally: Tally,
   pub readonly order: Deque<Text>,
+  pub readonly serial: Int,  // higher for one that its database created later
 }
   // A set never holds an item twice.
   claim if @kind is :set {
@@ -22,9 +23,11 @@ pub type Collection {
     }
   }
 
-pub fn Collection.new(kind: Kind) -> Collection {
-  Collection { kind, tally: Tally(), order: Deque() }
+pub fn Collection.new(kind: Kind, serial: Int = 0) -> Collection {
+  Collection { kind, tally: Tally(), order: Deque(), serial }
 }
+
+pub fn Collection.is_empty(self) -> Bool { @tally.counts.is_empty() }
 
 pub fn Collection.has(self, item: Str) -> Bool { @tally.count(item) > 0 }
 

@@ -16,6 +16,8 @@ pub type Record =
   // A checkpoint has these two in place of the changes that led to it.
   | holds(collection: Text, runs: List<Run>)
   | unfinished(transaction: Text, undos: List<Undo>)
+  // A checkpoint never has this one.
+  | dropped(collection: Text, kind: Kind)
 
 // A record that can't follow the ones before it. Only a damaged log has one.
 pub data Inconsistent {}
@@ -24,6 +26,7 @@ pub type Database {
   pub readonly collections: Map<Text, Collection> = Map(),
   // By transaction, oldest change first. One that hasn't changed anything isn't here.
   pub readonly unfinished: Map<Text, List<Undo>> = Map(),
+  next_serial: Int = 0,
 }
 
 pub fn Database.new() -> Database { Database {} }
@@ -73,7 +76,7 @@ pub fn Database.apply(edit self, record: Record) {
       if succeeds {
         gained = @committed_copies(name, item) - (old self).committed_copies(name, item)
         match record {
-          :created(_, _) | :aborted(_) => gained == 0
+          :created(_, _) | :dropped(_, _) | :aborted(_) => gained == 0
           :changed(_, _, change, inverse) => gained == 0 or inverse != change.inverse()
           :committed(transaction) =>
             gained == -copies_undone((old self).undos(transaction), name, item)
@@ -86,7 +89,13 @@ pub fn Database.apply(edit self, record: Record) {
   match record {
     :created(name, kind) => {
       if @collections.has(name) { fail Inconsistent {} }
-      @collections[name] = Collection(kind)
+      @collections[name] = Collection(kind, @next_serial)
+      @next_serial += 1
+    }
+    :dropped(name, kind) => {
+      target = @collections.get(name) else fail Inconsistent {}
+      if target.kind != kind or not target.is_empty() { fail Inconsistent {} }
+      @collections.swap_remove(name)
     }
     :changed(transaction, name, change, inverse) => {
       @change(name, change)
@@ -212,15 +221,22 @@ pub fn Database.undo_plan(self, transaction: Str) -> List<Undo> {
   undos.reversed()
 }
 
+// Returns the collections' names. The map's own order would show where one had been dropped.
+pub fn Database.oldest_first(self) -> List<Text> {
+  var names = @collections.keys()
+  names.sort_by_int(name => @collections[name].serial)
+  names
+}
+
 // Returns records that rebuild the database. Unfinished changes are included, with their inverses,
 // so a checkpoint never has to wait for a transaction.
 pub fn Database.checkpoint(self) -> List<Record> {
   claim result.size == 2 * @collections.size + @unfinished.size
-  claim every at, entry in @collections.entry_list() {
-    result[2 * at] == :created(entry.key, entry.value.kind)
-      and result[2 * at + 1] is :holds(name, runs)
-      and name == entry.key
-      and entry.value.is_listed_by(runs)
+  claim every at, name in @oldest_first() {
+    result[2 * at] == :created(name, @collections[name].kind)
+      and result[2 * at + 1] is :holds(filled, runs)
+      and filled == name
+      and @collections[name].is_listed_by(runs)
   }
 
   claim every at, entry in @unfinished.entry_list() {
@@ -228,7 +244,8 @@ pub fn Database.checkpoint(self) -> List<Record> {
   }
 
   var records = List<Record>()
-  for name, collection in @collections {
+  for name in @oldest_first() {
+    collection = @collections[name]
     records.push(:created(name, collection.kind))
     records.push(:holds(name, collection.runs()))
   }

@@ -39,3 +39,25 @@ test "a record that doesn't fit is refused" {
   expect database.make("ann", :remove, "missing") fails Inconsistent {}
   expect database.apply(:committed("nobody")) fails Inconsistent {}
 }
+
+test "a drop is refused unless its collection is there, of its kind and empty" {
+  var database = with_collection(:set)
+  expect database.apply(:dropped("other", :set)) fails Inconsistent {}
+  expect database.apply(:dropped("c", :bag)) fails Inconsistent {}
+  database.make("ann", :add, "red")
+  expect database.apply(:dropped("c", :set)) fails Inconsistent {}
+  database.apply(:aborted("ann"))
+  database.apply(:dropped("c", :set))
+  expect database.collections.is_empty()
+}
+
+test "a checkpoint is as if the dropped collection had never been, even in its order" {
+  var database = with_collection(:set), fresh = Database()
+  for name in ["z", "a", "m"] { database.apply(:created(name, :bag)) }
+  database.apply(:dropped("c", :set))
+  database.apply(:created("c", :bag))
+  for name in ["z", "a", "m", "c"] { fresh.apply(:created(name, :bag)) }
+
+  expect database.oldest_first() == ["z", "a", "m", "c"]
+  expect database.checkpoint() == fresh.checkpoint()
+}

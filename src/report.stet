@@ -163,6 +163,7 @@ fn torn_text(size: Int) -> Text { "an unfinished write of {size.with_noun("byte"
 fn record_text(record: Record) -> Text {
   match record {
     :created(collection, kind) => "created {kind.name} {quote(collection)}"
+    :dropped(collection, kind) => "dropped {kind.name} {quote(collection)}"
     :holds(collection, runs) => "{quote(collection)} holds:{items_text(runs)}"
     :changed(name, collection, change, inverse) => {
       "{quote(name)}: {change_text(collection, change)}\n{undo_line(Undo { collection, inverse })}"
