@@ -100,6 +100,21 @@ pub fn Engine.create(edit self, collection: Str, kind: Kind) {
   @log(:created(collection, kind))
 }
 
+// Returns one of the unfinished transactions that have had an answer from the collection.
+pub fn Engine.user_of(self, collection: Str) -> Text? { @locks.get(collection)?.any_holder() }
+
+// A user may have to undo a change to the collection, or commit on what it saw there. And with no
+// user, there's no waiter.
+pub fn Engine.drop_collection(edit self, collection: Str) {
+  require @database.collections.get(collection) is some(target) and target.is_empty()
+  require @user_of(collection) is none
+
+  @log(:dropped(collection, @database.collections[collection].kind))
+
+  // Even a table with no locks remembers which modes came first, and that decides what's blamed.
+  @locks.swap_remove(collection)
+}
+
 pub fn Engine.begin(edit self, name: Str) {
   require not @is_unfinished(name)
 

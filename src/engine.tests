@@ -1,3 +1,4 @@
+import ./collection { Run }
 import ./operation { Verb }
 
 // Returns an engine with one collection, "c", on which ann, bob and cy have begun.
@@ -108,4 +109,41 @@ test "a wait that only gains a holder outside the cycle isn't the one that close
   // This makes ann wait for cy too, and bob for ann.
   engine.abort("dan")
   expect engine.news().ends_with("bob deadlocked in bob ann bob")
+}
+
+test "a collection is in use until all who had an answer from it have ended" {
+  var engine = started(:queue)
+  expect engine.user_of("c") is none
+  _ = engine.ask("ann", each(:size, :contains, :count, :first, :take_first))
+  _ = engine.ask("bob", :size)
+  expect engine.user_of("c") == "ann"
+  engine.commit("ann")
+  expect engine.user_of("c") == "bob"
+  engine.abort("bob")
+  expect engine.user_of("c") is none
+
+  engine.drop_collection("c")
+  expect engine.take_records() == [:created("c", :queue), :dropped("c", :queue)]
+}
+
+test "a wait is explained the same, however a dropped collection of that name was used" {
+  // Only a collection from an earlier run can have a remove before its first add.
+  var database = Database()
+  database.apply(:created("c", :bag))
+  database.apply(:holds("c", [Run { item: "nut", copies: 1 }]))
+  var reused = Engine(database)
+  for name in ["ann", "bob", "cy"] { reused.begin(name) }
+  _ = reused.ask("cy", :remove, "nut")
+  reused.commit("cy")
+  reused.drop_collection("c")
+  reused.create("c", :bag)
+
+  expect wait_for_add_and_remove(reused) == wait_for_add_and_remove(started(:bag))
+}
+
+fn wait_for_add_and_remove(take engine: Engine) -> List<Event> {
+  _ = engine.ask("ann", :add, "nut")
+  _ = engine.ask("ann", :remove, "nut")
+  engine.perform("bob", Request { line: 0, collection: "c", operation: Operation { verb: :size } })
+  engine.take_events()
 }

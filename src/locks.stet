@@ -151,6 +151,10 @@ pub fn Locks.release(edit self, holder: Str) {
   for _, edit holders in @samples { holders.swap_remove(holder) }
 }
 
+pub fn Locks.any_holder(self) -> Text? {
+  if @items_by_holder.is_empty() { none } else { @items_by_holder.key_at(0) }
+}
+
 // Returns one blocker for each transaction that `asker` has to wait for, and prefers one on the
 // same item. `target` is the collection as it is before the access.
 pub fn Locks.blockers(self, asker: Str, access: Access, target: Collection) -> List<Blocker> {
