@@ -8,6 +8,7 @@ import ./log_format { Contents }
 import ./operation { Answer, Operation }
 import ./retries { Retry }
 import ./script { Call, Command, Condition, quote }
+import ./session { KeepReason }
 import ./store { Recovery }
 
 pub fn add_event(edit output: Text, event: Event) {
@@ -36,6 +37,14 @@ pub fn add_event(edit output: Text, event: Event) {
 pub fn retry_line(retry: Retry, other: Str) -> Text {
   digits = retry.limit.digits
   "  will retry ({retry.number} of {digits[digits.skip(0, "0")..]}) after {quote(other)}\n"
+}
+
+pub fn keep_text(reason: KeepReason) -> Text {
+  match reason {
+    :not_empty => "it isn't empty"
+    :used_by(name) => "{quote(name)} is using it"
+    :needed_by(name) => "{quote(name)} may still use it"
+  }
 }
 
 table clash_text(clash: Clash) -> Str {

@@ -1,4 +1,5 @@
 // What a deadlock's victim needs to start over: its lines, its retries, and whom it's held for.
+import ./mentions { Mentions }
 import ./script { Line, RetryLimit }
 
 // Retry `number` of at most `limit`.
@@ -7,7 +8,7 @@ pub data Retry { number: Int, limit: RetryLimit }
 data Plan {
   limit: RetryLimit,
   used: Int = 0,
-  lines: List<Line> = [],  // those that the latest try has reached
+  lines: List<Line> = [],  // those that the latest try has reached, if another may follow it
   furthest_line: Int = 0,  // the number of the last that any try has reached
   is_held: Bool = false,   // from a deadlock until the next try starts
 }
@@ -16,12 +17,20 @@ pub type Retries {
   plans: Map<Text, Plan> = Map(),  // of the unfinished transactions that began with retries
   victims_by_other: Map<Text, List<Text>> = Map(),  // in the order of their aborts
   freed: Deque<Text> = Deque(),  // victims that only await their turn
+  mentions: Mentions = Mentions(),  // in the plans' lines
 }
 
 pub fn Retries.new() -> Retries { Retries {} }
 
 pub fn Retries.allow(edit self, name: Str, limit: RetryLimit) { @plans[name] = Plan { limit } }
-pub fn Retries.forget(edit self, name: Str) { @plans.swap_remove(name) }
+
+pub fn Retries.forget(edit self, name: Str) {
+  plan = @plans.swap_remove(name) else return
+  for line in plan.lines { @mentions.remove(name, line) }
+}
+
+// Returns one of the transactions whose retry would come to a line that names the collection.
+pub fn Retries.later_user_of(self, collection: Str) -> Text? { @mentions.client_for(collection) }
 
 pub fn Retries.is_held(self, name: Str) -> Bool { @plans.get(name) is some(plan) and plan.is_held }
 
@@ -31,8 +40,11 @@ pub fn Retries.has_reached(self, name: Str, line: Line) -> Bool {
 
 pub fn Retries.reach(edit self, name: Str, line: Line) {
   edit plan = @plans.get(name) else return
-  plan.lines.push(line)
   plan.furthest_line = max(plan.furthest_line, line.number)
+  if plan.used < plan.limit.count {
+    plan.lines.push(line)
+    @mentions.add(name, line)
+  }
 }
 
 // Holds a victim until the other's present try ends, or returns none if it has no retries left.
@@ -68,5 +80,6 @@ pub fn Retries.start_next(edit self) -> (Text, List<Line>)? {
   edit plan = @plans[victim]
   plan.is_held = false
   lines = replace(edit plan.lines, [])
+  for line in lines { @mentions.remove(victim, line) }
   (victim, lines)
 }

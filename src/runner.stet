@@ -74,6 +74,7 @@ fn feed(edit input: io.Reader, edit session: Session, edit disk: Store) -> Endin
 fn execute(line_number: Int, line: [u8], edit session: Session, edit disk: Store) -> Ending? {
   match try script.parse(line) {
     :create(collection, kind) => session.create(collection, kind)
+    :drop(collection) => session.drop_collection(collection)
     :in_transaction(name, command) => session.submit(line_number, name, command)
     :checkpoint => {
       publish(edit session, edit disk)

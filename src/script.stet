@@ -26,6 +26,7 @@ pub data Line { number: Int, command: Command }
 
 pub type Statement =
   | create(collection: Text, kind: Kind)
+  | drop(collection: Text)
   | in_transaction(name: Text, command: Command)
   | checkpoint
   | crash
@@ -47,10 +48,12 @@ pub fn parse(line: [u8]) -> Statement? {
     ["crash"] => :crash
     ["create", kind, name] if Kind.from_name(kind) is some(known) => :create(name, known)
     ["create", ..] => fail expected("create set|bag|queue COLLECTION")
+    ["drop", name] => :drop(name)
+    ["drop", ..] => fail expected("drop COLLECTION")
     [label, _, ..] if label.strip_suffix(":") is some(name) and not name.is_empty() => {
       :in_transaction(name, parse_command(words[1], words[2..]))
     }
-    else => fail expected("create, checkpoint, crash, or NAME: and a command")
+    else => fail expected("create, drop, checkpoint, crash, or NAME: and a command")
   }
 }
 

@@ -7,6 +7,8 @@ fn adding(item: Str) -> Statement {
 
 expect parse("  # only a comment") is none
 expect parse("create bag stock") == :create("stock", :bag)
+expect parse("drop 'batch 1'") == :drop("batch 1")
+expect parse("drop: begin") == :in_transaction("drop", :begin(none))
 expect parse("ann: begin  # why") == :in_transaction("ann", :begin(none))
 expect parse("ann: add c 'two words'") == adding("two words")
 
@@ -22,6 +24,7 @@ fn complaint(line: [u8]) -> Text {
 
 test "a line that's wrong says what was expected" {
   expect complaint("create list c") == "expected create set|bag|queue COLLECTION"
+  expect complaint(each("drop", "drop a b", "drop set a")) == "expected drop COLLECTION"
   expect complaint("ann: add c") == "expected add COLLECTION ITEM"
   expect complaint(each("ann: size", "ann: size c x")) == "expected size COLLECTION"
   expect complaint("ann: commit now") == "expected nothing after commit"

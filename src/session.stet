@@ -3,11 +3,15 @@
 import ./answers { Answers }
 import ./database { Database, Record }
 import ./engine { AbortCause, Engine, Request }
+import ./mentions { Mentions }
 import ./names { Names }
 import ./operation { Kind, supports }
 import ./report
 import ./retries { Retries }
 import ./script { Call, Command, Line, ScriptError, quote }
+
+// Why a drop is refused.
+pub type KeepReason = not_empty | used_by(transaction: Text) | needed_by(client: Text)
 
 pub type Session {
   pub readonly engine: Engine,
@@ -19,7 +23,8 @@ pub type Session {
   answers: Map<Text, Answers> = Map(),  // of each unfinished try that has named any
   retries: Retries = Retries(),
   backlogs: Map<Text, Deque<Line>> = Map(),
-  ready: Deque<Text> = Deque(),  // clients that may be able to go on with their backlogs
+  mentions: Mentions = Mentions(),  // in the backlogs
+  ready: Deque<Text> = Deque(),     // clients that may be able to go on with their backlogs
   pub readonly output: Text = "",
 }
 
@@ -39,6 +44,24 @@ pub fn Session.create(edit self, collection: Str, kind: Kind) {
   }
 }
 
+pub fn Session.drop_collection(edit self, collection: Str) {
+  kind = @engine.database.collections.get(collection)?.kind
+    else return @output.add("no collection {quote(collection)} to drop\n")
+  if @reason_to_keep(collection) is some(reason) {
+    return @output.add("kept {kind.name} {quote(collection)}, as {report.keep_text(reason)}\n")
+  }
+
+  @engine.drop_collection(collection)
+  @output.add("dropped {kind.name} {quote(collection)}\n")
+}
+
+fn Session.reason_to_keep(self, collection: Str) -> KeepReason? {
+  if not @engine.database.collections[collection].is_empty() { return :not_empty }
+  if @engine.user_of(collection) is some(name) { return :used_by(name) }
+
+  :needed_by(try (@mentions.client_for(collection) else @retries.later_user_of(collection)))
+}
+
 // Fails with a ScriptError, and does nothing, if the command makes no sense here.
 pub fn Session.submit(edit self, line_number: Int, name: Str, take command: Command) {
   @admit(name, command)
@@ -46,6 +69,7 @@ pub fn Session.submit(edit self, line_number: Int, name: Str, take command: Comm
 
   // Between lines, only a client that's stopped has a backlog.
   if @is_stopped(name) {
+    @mentions.add(name, line)
     return @backlogs.get_or_insert(name, Deque()).push_back(line)
   }
 
@@ -68,6 +92,7 @@ pub fn Session.finish(edit self) {
 
   @engine.abort_all()
   @report_events()
+  @mentions = Mentions()
   for name, backlog in replace(edit @backlogs, Map()) {
     for line in backlog { @skip(name, line.command) }
   }
@@ -105,6 +130,7 @@ fn Session.work_off_backlog(edit self, name: Str) {
     edit backlog = @backlogs.get(name) else return
     line = backlog.pop_front() else panic("an empty backlog was kept")
     if backlog.is_empty() { @backlogs.swap_remove(name) }
+    @mentions.remove(name, line)
 
     @run(name, line)
   }
@@ -135,6 +161,7 @@ fn Session.run(edit self, name: Str, line: Line) {
 
 fn Session.start_over(edit self, name: Str, take lines: List<Line>) {
   @output.add("{quote(name)}: retrying\n")
+  for line in lines { @mentions.add(name, line) }
   edit backlog = @backlogs.get_or_insert(name, Deque())
   while lines.pop() is some(line) { backlog.push_front(line) }
   @ready.push_back(name)

@@ -3,6 +3,7 @@ fn finished(text: Str) -> Session {
   for index, line in text.lines() {
     match script.parse(line) {
       some(:create(collection, kind)) => session.create(collection, kind)
+      some(:drop(collection)) => session.drop_collection(collection)
       some(:in_transaction(name, command)) => session.submit(index + 1, name, command)
       else => panic("not a line for a session")
     }
@@ -555,6 +556,61 @@ test "a held victim skips what no try has reached, and a waiting try skips all t
       undo: remove s flag
     {unreached}
     """
+}
+
+// Returns what the script's drops print, when it starts with the set s and the queue q.
+fn drops(text: Str) -> List<Text> {
+  transcript("create set s\ncreate queue q\n{text}")
+    .lines()
+    .filter(line => line.cut(' ').0 is "dropped" | "kept" | "no")
+    .map(line => Text(line))
+}
+
+const dropped = "dropped queue q"
+const kept_for_bob = "kept queue q, as bob may still use it"
+
+test "a queue that an unfinished transaction has drained is kept, so that it can be undone" {
+  drained = "t: begin\nt: add q x\ndrop q\nt: commit\n'a b:' begin\n'a b:' take-first q\ndrop q"
+  (not_empty, in_use) = ("kept queue q, as it isn't empty", "kept queue q, as 'a b' is using it")
+  expect drops("{drained}\n'a b:' abort\ndrop q") == [not_empty, in_use, not_empty]
+  expect drops("{drained}\n'a b:' commit\ndrop q") == [not_empty, in_use, dropped]
+}
+
+test "a collection is kept for a transaction that has only looked at it, and for no other" {
+  expect drops("ann: begin\nann: size s\ndrop s\ndrop q\nann: commit\ndrop s")
+    == ["kept set s, as ann is using it", dropped, "dropped set s"]
+}
+
+test "a collection is kept for a line that's held back, even in a later transaction" {
+  lines = each("bob: first q", "bob: commit\nbob: begin\nbob: first q")
+  expect drops("{bob_waits}{lines}\nbob: commit\ndrop q\nann: commit\ndrop q")
+    == [kept_for_bob, dropped]
+  expect drops("{bob_waits}bob: if n is 9 then first q\ndrop q\nann: commit\ndrop q")
+    == [kept_for_bob, dropped]
+  expect drops("{bob_waits}bob: add s q\ndrop q") == [dropped]
+}
+
+// After bob's `size s`, this makes him a victim.
+const bob_loses = "ann: begin\nann: size s\nann: add s a\nbob: add s b\n"
+
+test "a collection is kept for a victim that will retry, though it holds no locks" {
+  rest = "bob: size s\nbob: add q x\n{bob_loses}bob: commit\ndrop q\nann: commit\ndrop q"
+  expect drops("bob: begin retries 1\n{rest}") == [kept_for_bob, "kept queue q, as it isn't empty"]
+  expect drops("bob: begin retries 0\n{rest}") == [dropped, "no collection q to drop"]
+}
+
+test "a skipped line keeps its collection only while a retry could run it" {
+  rest = """
+    bob: size s as n
+    bob: if n is 9 then first q
+    drop q
+    {bob_loses}drop q
+    ann: commit
+    drop q
+    """
+  expect drops("bob: begin retries 2\n{rest}") == [kept_for_bob, kept_for_bob, kept_for_bob]
+  expect drops("bob: begin retries 1\n{rest}") == [kept_for_bob, kept_for_bob, dropped]
+  expect drops("bob: {each("begin", "begin retries 0")}\n{rest}")[0] == dropped
 }
 
 type Client = ann | bob | cy

@@ -38,6 +38,7 @@ fn statement_text(statement: Statement) -> Text {
   match statement {
     :create(collection, kind) => "create {kind.name} {collection}"
     :in_transaction(name, command) => "{name}: {command_text(command)}"
+    :drop(collection) => "drop {collection}"
     :checkpoint => "checkpoint"
     :crash => "crash"
   }
