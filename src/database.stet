@@ -221,22 +221,23 @@ pub fn Database.undo_plan(self, transaction: Str) -> List<Undo> {
   undos.reversed()
 }
 
-// Returns the collections' names. The map's own order would show where one had been dropped.
-pub fn Database.oldest_first(self) -> List<Text> {
-  var names = @collections.keys()
-  names.sort_by_int(name => @collections[name].serial)
-  names
+// Returns the collections' positions in the map, whose own order shows where one was dropped.
+pub fn Database.oldest_first(self) -> List<Int> {
+  var positions = List.filled_by(@collections.size, position => position)
+  positions.sort_by_int(position => @collections.value_at(position).serial)
+  positions
 }
 
 // Returns records that rebuild the database. Unfinished changes are included, with their inverses,
 // so a checkpoint never has to wait for a transaction.
 pub fn Database.checkpoint(self) -> List<Record> {
   claim result.size == 2 * @collections.size + @unfinished.size
-  claim every at, name in @oldest_first() {
-    result[2 * at] == :created(name, @collections[name].kind)
-      and result[2 * at + 1] is :holds(filled, runs)
-      and filled == name
-      and @collections[name].is_listed_by(runs)
+  claim every at, position in @oldest_first() {
+    entry = @collections.entry_list()[position]
+    result[2 * at] == :created(entry.key, entry.value.kind)
+      and result[2 * at + 1] is :holds(name, runs)
+      and name == entry.key
+      and entry.value.is_listed_by(runs)
   }
 
   claim every at, entry in @unfinished.entry_list() {
@@ -244,8 +245,9 @@ pub fn Database.checkpoint(self) -> List<Record> {
   }
 
   var records = List<Record>()
-  for name in @oldest_first() {
-    collection = @collections[name]
+  for position in @oldest_first() {
+    name = @collections.key_at(position)
+    collection = @collections.value_at(position)
     records.push(:created(name, collection.kind))
     records.push(:holds(name, collection.runs()))
   }

@@ -58,6 +58,7 @@ test "a checkpoint is as if the dropped collection had never been, even in its o
   database.apply(:created("c", :bag))
   for name in ["z", "a", "m", "c"] { fresh.apply(:created(name, :bag)) }
 
-  expect database.oldest_first() == ["z", "a", "m", "c"]
+  expect database.oldest_first().map(at => copy database.collections.key_at(at))
+    == ["z", "a", "m", "c"]
   expect database.checkpoint() == fresh.checkpoint()
 }
