@@ -258,6 +258,150 @@ test "a crash keeps nothing of a victim's tries, unless one of them committed" w
   })
 }
 
+test "a drained queue is dropped, and the checkpoint keeps no trace of it" with scenarios {
+  text = """
+    create queue "batch 1"
+    create set done
+    ann: begin
+    ann: add "batch 1" wash
+    ann: commit
+    drop "batch 1"
+    bob: begin
+    bob: take-first "batch 1" as job
+    bob: add done the job
+    bob: commit
+    drop "batch 1"
+    drop "batch 1"
+    drop done
+    """
+  stdout = """
+    created queue 'batch 1'
+    created set done
+    ann: add 'batch 1' wash -> ok
+    ann: committed
+    kept queue 'batch 1', as it isn't empty
+    bob: take-first 'batch 1' -> item wash
+    bob: add done wash -> yes
+    bob: committed
+    dropped queue 'batch 1'
+    no collection 'batch 1' to drop
+    kept set done, as it isn't empty
+
+    """
+  scenarios.run(main, autostart: false, () => {
+    expect run_script(text) == CommandResult { stdout }
+    expect run_command("log db") == CommandResult { stdout: "created set done\ndone holds: wash\n" }
+  })
+}
+
+test "a dropped name can be of another kind, and a crash leaves each drop in the log"
+    with scenarios {
+  text = """
+    create set stock
+    create queue spare
+    ann: begin
+    ann: add stock bolt
+    ann: abort
+    drop stock
+    create bag stock
+    ann: begin
+    bob: begin
+    ann: add stock bolt
+    bob: add stock bolt
+    ann: commit
+    bob: commit
+    drop stock
+    drop spare
+    crash
+    """
+  stdout = """
+    created set stock
+    created queue spare
+    ann: add stock bolt -> yes
+    ann: aborted
+      undo: remove stock bolt
+    dropped set stock
+    created bag stock
+    ann: add stock bolt -> ok
+    bob: add stock bolt -> ok
+    ann: committed
+    bob: committed
+    kept bag stock, as it isn't empty
+    dropped queue spare
+
+    """
+  log = """
+    created set stock
+    created queue spare
+    ann: add stock bolt
+      undo: remove stock bolt
+    ann: aborted
+    dropped set stock
+    created bag stock
+    ann: add stock bolt
+      undo: remove stock bolt
+    bob: add stock bolt
+      undo: remove stock bolt
+    ann: committed
+    bob: committed
+    dropped queue spare
+
+    """
+  scenarios.run(main, autostart: false, () => {
+    expect run_script(text) == CommandResult { exit_code: 4, stdout }
+    power_loss()
+    expect run_command("log db") == CommandResult { stdout: log }
+    expect run_command("show db") == CommandResult { stdout: "bag stock: bolt bolt\n" }
+  })
+}
+
+test "an operation on a dropped collection is a mistake" with scenarios {
+  text = """
+    create bag old
+    create set tags
+    drop old
+    ann: begin
+    ann: add tags red
+    ann: add old bolt
+    ann: commit
+    """
+  stdout = """
+    created bag old
+    created set tags
+    dropped bag old
+    ann: add tags red -> yes
+    ann: aborted, as the script ended
+      undo: remove tags red
+
+    """
+  stderr = "commute: line 6: there's no collection old\n"
+  scenarios.run(main, autostart: false, () => {
+    expect run_script(text) == CommandResult { exit_code: 2, stdout, stderr }
+  })
+}
+
+test "a drop of two names is a mistake, and drops neither" with scenarios {
+  scenarios.run(main, autostart: false, () => {
+    expect run_script("create set a\ncreate set b\ndrop a b\ndrop a\n") == CommandResult {
+      exit_code: 2,
+      stdout: "created set a\ncreated set b\n",
+      stderr: "commute: line 3: expected drop COLLECTION\n",
+    }
+
+    expect run_command("show db") == CommandResult { stdout: "set a:\nset b:\n" }
+  })
+}
+
+test "a line that drops nothing isn't logged, and recovery refills a queue that was kept"
+    with scenarios {
+  with_store(() => {
+    expect run_script("drop q\ndrop r\nann: begin\nann: take-first q\ndrop q\ncrash").exit_code == 4
+    expect run_command("log db").stdout
+      == "created queue q\nq holds: a\nann: pop-front q a\n  undo: push-front q a\n"
+    expect run_command("show db").stdout == "queue q: a\n"
+  })
+}
+
 // Each piece is answered before the next is sent, so each is a write of its own. Ann overlaps the
 // other two and aborts.
 const pieces: List<Text> = [

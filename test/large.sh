@@ -44,6 +44,23 @@ grep -q '^bob: retrying' out || fail "the victim wasn't retried"
 [ "$(size_of jobs) $(size_of done)" = "0 249999" ] || fail "the jobs weren't moved just once"
 rm -r db
 
+# Of 200,000 queues, half are kept for lines that are held back or may be retried, and later dropped.
+awk 'BEGIN {
+  print "create set s\nann: begin\nann: add s x\nbob: begin\nbob: size s"
+  for (i = 0; i < 200000; i++) print "create queue q" i
+  for (i = 0; i < 50000; i++) print "bob: first q" i
+  for (; i < 100000; i++) {
+    print "t" i ": begin retries 1\nt" i ": contains s " i " as it\nt" i ": if it is yes then first q" i
+  }
+  for (i = 0; i < 200000; i++) print "drop q" i
+  print "ann: commit\nbob: commit"
+  for (i = 50000; i < 100000; i++) print "t" i ": commit"
+  for (i = 0; i < 200000; i++) print "drop q" i
+}' | "$PROGRAM" run db > out
+[ "$(grep -c 'may still use it' out)" = 100000 ] || fail "the wrong number of queues were kept"
+[ "$("$PROGRAM" show db)" = "set s: x" ] || fail "some queues were never dropped"
+rm -r db
+
 # The log of a store that stays small is replaced as it grows.
 awk 'BEGIN {
   print "create queue churn"
