@@ -517,8 +517,22 @@ test "random scripts with conditions and retries leave what running them alone w
   })
 }
 
+test "random scripts drop just the empty collections that nobody needs" with scenarios {
+  var rng = random.new(each(0..600))
+  workload = Workload.draw_sparse(edit rng)
+  drawn = reactive.draw_script(workload, edit rng, 100)
+  var statements = workload.with_drops(edit rng, drawn)
+  if rng.below(2) == 0 { statements.push(:crash) }
+  scenarios.run(main, autostart: false, () => {
+    start = run_checked(Model {}, workload.setup()).committed()
+    state = run_checked(start, statements).committed()
+    power_loss()
+    expect run_command("show db").stdout == shown(state)
+  })
+}
+
 // Types the parts into a run on db under faults, and expects the store to be left as it was at the
-// last creation or commit that was reported, or at a later one.
+// last creation, drop or commit that was reported, or at a later one.
 fn check_under_faults(setup: [Statement], parts: [List<Statement>]) {
   start = run_checked(Model {}, setup).committed()
 
@@ -543,7 +557,7 @@ fn check_under_faults(setup: [Statement], parts: [List<Statement>]) {
   })
 
   expect whole.starts_with(printed)
-  reported = printed.count(": committed") + printed.count("created ")
+  reported = printed.count(": committed") + printed.count("created ") + printed.count("dropped ")
   recovered = run_command("show db").stdout
   state = expected.states[reported..].first_where(state => shown(state) == recovered)
   expect state is not none
@@ -564,6 +578,25 @@ test "whatever fails in a random script, the store keeps whole commits, and all 
 
 fn ask(name: Str, verb: Verb, item: Str = "") -> Statement {
   :in_transaction(name, :perform(Call { collection: "q", operation: Operation { verb, item } }))
+}
+
+test "whatever fails, a collection that was reported as dropped doesn't come back" with scenarios {
+  (begin, commit) =
+    (Statement.in_transaction("t", :begin(none)), Statement.in_transaction("t", :commit))
+  setup: List<Statement> = [
+    :create("q", :queue),
+    :create("s", :set),
+    begin,
+    ask("t", :add, "a"),
+    commit,
+  ]
+  parts: List<List<Statement>> = [
+    [:drop("s")],
+    [begin, ask("t", :take_first), :drop("q"), :checkpoint],
+    [commit, :drop("q")],
+    [:create("q", :bag), begin, ask("t", :add, "b"), commit],
+  ]
+  scenarios.run(main, autostart: false, () => check_under_faults(setup, parts))
 }
 
 // Each take of this queue's item logs it twice, so four of them take the log past a mebibyte.

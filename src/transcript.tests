@@ -1,7 +1,7 @@
 // Reads what a run printed, as its user would, and checks it against the script and the model.
 import ./engine { Request }
 import ./model { Listing, Model }
-import ./operation { Answer, Operation }
+import ./operation { Answer, Kind, Operation }
 import ./script { Call, Command, Condition, Statement }
 
 // The only word in a workload that needs quotes is the empty one.
@@ -140,7 +140,8 @@ data Client {
 
 pub data Transcript {
   statements: List<Statement>,
-  states: List<Model>,  // at the start, and after each reported creation or commit
+  states: List<Model>,  // at the start, and after each reported creation, drop or commit
+  unanswered: Deque<Int> = Deque(),  // the places of the creates and drops with no outcome yet
   clients: Map<Text, Client> = Map(),
   // each victim and whom it's held for, in the order of their aborts
   held: List<(Text, Text)> = [],
@@ -154,6 +155,7 @@ pub data Transcript {
 pub fn check(start: Model, statements: [Statement], output: Str) -> Transcript {
   var transcript = Transcript { statements, states: [start] }
   for index, statement in statements {
+    if statement is :create(_, _) | :drop(_) { transcript.unanswered.push_back(index) }
     if statement is :in_transaction(name, command) {
       transcript.clients.get_or_insert(name, Client {}).lines
         .push_back(Line { number: index + 1, command })
@@ -162,10 +164,7 @@ pub fn check(start: Model, statements: [Statement], output: Str) -> Transcript {
 
   for line in output.lines() { transcript.follow(line) }
 
-  for statement in statements {
-    if statement is :create(name, _) { expect transcript.committed().collections.has(name) }
-  }
-
+  expect transcript.unanswered.is_empty()
   expect transcript.freed.is_empty() and transcript.promise is none
 
   // Only a crash leaves anything unfinished, and only a wait or a deadlock holds lines back.
@@ -194,18 +193,53 @@ fn Transcript.follow(edit self, line: Str) {
   if line.strip_prefix("  for ") is some(reason) { return @check_reason(reason) }
   if line.cut_text(": ") is (name, some(outcome)) { return @follow_client(name, outcome) }
 
-  for statement in @statements {
-    :create(name, kind) = statement else continue
-    var state = @committed()
-    if state.collections.has(name) {
-      if line == "{kind.name} {name} exists" { return }
-    } else if line == "created {kind.name} {name}" {
-      state.collections[name] = Listing { kind }
-      return @states.push(state)
-    }
+  at = @unanswered.pop_front() else panic("nothing in the script explains: {line}")
+  match @statements[at] {
+    :create(name, kind) => @follow_create(name, kind, line)
+    :drop(name) => @follow_drop(name, at + 1, line)
+    else => panic("neither a create nor a drop")
+  }
+}
+
+fn Transcript.follow_create(edit self, name: Str, kind: Kind, line: Str) {
+  var state = @committed()
+  if state.collections.has(name) {
+    expect line == "{kind.name} {name} exists"
+    return
   }
 
-  panic("nothing in the script explains: {line}")
+  expect line == "created {kind.name} {name}"
+  state.collections[name] = Listing { kind }
+  @states.push(state)
+}
+
+// A drop goes through just when the collection is empty and nobody needs it. Any reason is true.
+fn Transcript.follow_drop(edit self, name: Str, line_number: Int, line: Str) {
+  var state = @committed()
+  kind = state.collections.get(name)?.kind else {
+    expect line == "no collection {name} to drop"
+    return
+  }
+
+  var present = copy state, reasons = List<Text>()
+  for who, client in @clients {
+    for held in client.present.answered {
+      _ = present.run(held.request)
+      if held.request.collection == name { reasons.push("{who} is using it") }
+    }
+
+    if client.may_come_to(name, line_number) { reasons.push("{who} may still use it") }
+  }
+
+  if not present.collections[name].items.is_empty() { reasons = ["it isn't empty"] }
+  if not reasons.is_empty() {
+    expect reasons.any(reason => line == "kept {kind.name} {name}, as {reason}")
+    return
+  }
+
+  expect line == "dropped {kind.name} {name}"
+  state.collections.swap_remove(name)
+  @states.push(state)
 }
 
 // A reason quotes an answer that an unfinished transaction was given, and the line that asked.
@@ -298,6 +332,13 @@ fn Client.next_line(edit self) -> Line {
   @present.lines.push(line)
   @reached.add(line.number)
   line
+}
+
+// True if a line before this one names the collection, and is still to be run or could be again.
+fn Client.may_come_to(self, collection: Str, line_number: Int) -> Bool {
+  var lines = @lines.filter_map(line => if line.number < line_number { copy line } else { none })
+  if @phase is :running | :waiting and @retries_used < @retries_allowed { lines += @present.lines }
+  lines.any(line => line.command is :perform(call) and call.collection == collection)
 }
 
 // A begin prints nothing.

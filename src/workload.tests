@@ -25,6 +25,16 @@ pub fn Workload.draw(edit rng: Rng) -> Workload {
   Workload { start, verbs, item_count }
 }
 
+// Its collections start empty, and often are again.
+pub fn Workload.draw_sparse(edit rng: Rng) -> Workload {
+  var start = Map<Text, Listing>()
+  for number in 0..2 + rng.below(3) {
+    start["c{number}"] = Listing { kind: Kind.all[rng.below(3)] }
+  }
+
+  Workload { start, verbs: [:add, :remove, :take_first, :size], item_count: 1 }
+}
+
 // The first items come up most often, so that there are copies to spare.
 fn draw_item(edit rng: Rng, item_count: Int) -> Text {
   all_items[rng.below(1 + rng.below(item_count))]
@@ -51,6 +61,23 @@ pub fn Workload.setup(self) -> List<Statement> {
   }
 
   statements + [:in_transaction("setup", :commit)]
+}
+
+// Returns the script with drops among its lines. Each of the workload's own collections is created
+// again at once, so that no later line is a mistake, whether or not the drop was refused.
+pub fn Workload.with_drops(self, edit rng: Rng, statements: [Statement]) -> List<Statement> {
+  var mixed = List<Statement>()
+  for statement in statements {
+    mixed.push(statement)
+    collection = @start.keys()[rng.below(@start.size)]
+    match rng.below(12) {
+      0 => mixed.push(:drop("extra{rng.below(2)}"))
+      1..=3 => mixed += [:drop(collection), :create(collection, @start[collection].kind)]
+      else => {}
+    }
+  }
+
+  mixed
 }
 
 // Returns a script for four clients, which may leave some of them unfinished.
