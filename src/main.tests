@@ -531,6 +531,43 @@ test "random scripts drop just the empty collections that nobody needs" with sce
   })
 }
 
+// Returns a script that uses the workload's collections, and then empties and drops them.
+fn use_and_drop(workload: Workload, edit rng: random.Rng) -> Text {
+  length = 40
+  statements = workload.setup() + reactive.draw_script(workload, edit rng, length)
+  var text = script_text(statements), begun = Set<Text>()
+  for statement in statements {
+    if statement is :in_transaction(name, :begin(_)) { begun.add(name) }
+    if statement is :in_transaction(name, :commit | :abort) { begun.swap_remove(name) }
+  }
+
+  for name in begun { text.add("{name}: commit\n") }
+  for name, listing in workload.start {
+    removal = if listing.kind is :queue { "t: take-first {name}\n" } else { "t: remove {name} x\n" }
+    text.add("t: begin\n{removal.repeat(length)}t: commit\ndrop {name}\n")
+  }
+
+  text
+}
+
+test "a random script prints and logs the same on dropped names as on fresh ones" with scenarios {
+  var rng = random.new(each(0..100))
+  earlier = Workload.draw_sparse(edit rng)
+  same_names = use_and_drop(earlier, edit rng)
+  var other_names = copy same_names
+  for name, _ in earlier.start { other_names = other_names.replace(name, "old-{name}") }
+
+  later = Workload.draw(edit rng)
+  rest = "drop marker\n{script_text(later.setup() + reactive.draw_script(later, edit rng, 60))}"
+  scenarios.run(main, autostart: false, () => {
+    reused = run_command("run db", input: same_names + rest)
+    fresh = run_command("run twin", input: other_names + rest)
+    expect reused.stderr == "" and reused.exit_code == fresh.exit_code
+    expect reused.stdout.cut_text("marker").1 == fresh.stdout.cut_text("marker").1
+    expect run_command("log db") == run_command("log twin")
+  })
+}
+
 // Types the parts into a run on db under faults, and expects the store to be left as it was at the
 // last creation, drop or commit that was reported, or at a later one.
 fn check_under_faults(setup: [Statement], parts: [List<Statement>]) {
