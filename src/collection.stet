@@ -27,7 +27,12 @@ pub fn Collection.new(kind: Kind, serial: Int = 0) -> Collection {
   Collection { kind, tally: Tally(), order: Deque(), serial }
 }
 
-pub fn Collection.is_empty(self) -> Bool { @tally.counts.is_empty() }
+pub fn Collection.is_empty(self) -> Bool {
+  claim result == every item: Text { @tally.count(item) == 0 }
+  claim if result { @order.items().is_empty() }
+
+  @tally.counts.is_empty()
+}
 
 pub fn Collection.has(self, item: Str) -> Bool { @tally.count(item) > 0 }
 

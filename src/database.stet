@@ -53,6 +53,13 @@ pub fn Database.apply(edit self, record: Record) {
     identical(@collections, old @collections) and ends_only(transaction, old self, self)
   }
 
+  // A drop removes just its own collection, and loses no item.
+  claim if record is :dropped(name, kind) {
+    is_empty = every item: Text { (old self).copies(name, item) == 0 }
+    succeeds == ((old self).kind_of(name) == kind and is_empty)
+      and if succeeds { is_dropped(name, kind, old self, self) }
+  }
+
   // The records of a checkpoint.
   claim if record is :created(name, kind) {
     succeeds == ((old self).kind_of(name) is none)
@@ -223,6 +230,13 @@ pub fn Database.undo_plan(self, transaction: Str) -> List<Undo> {
 
 // Returns the collections' positions in the map, whose own order shows where one was dropped.
 pub fn Database.oldest_first(self) -> List<Int> {
+  claim result.size == @collections.size
+  claim every position in result { 0 <= position < @collections.size }
+  claim every position in 0..@collections.size { result.has(position) }
+  claim every j in 0..result.size {
+    every i in 0..j { result[i] != result[j] }
+  }
+
   var positions = List.filled_by(@collections.size, position => position)
   positions.sort_by_int(position => @collections.value_at(position).serial)
   positions

@@ -126,3 +126,8 @@ pub spec fn is_created(name: Text, kind: Kind, before: Database, after: Database
       every item: Text { after.copies(other, item) == before.copies(other, item) }
     }
 }
+
+// True if `before` is `after` with one more collection, which is empty.
+pub spec fn is_dropped(name: Text, kind: Kind, before: Database, after: Database) -> Bool {
+  after.kind_of(name) is none and is_created(name, kind, after, before)
+}

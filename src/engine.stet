@@ -109,6 +109,11 @@ pub fn Engine.drop_collection(edit self, collection: Str) {
   require @database.collections.get(collection) is some(target) and target.is_empty()
   require @user_of(collection) is none
 
+  // It's logged, and leaves no lock table for a later collection of that name.
+  claim @records
+    == old @records + [:dropped(collection, (old @database).collections[collection].kind)]
+  claim not @locks.has(collection)
+
   @log(:dropped(collection, @database.collections[collection].kind))
 
   // Even a table with no locks remembers which modes came first, and that decides what's blamed.

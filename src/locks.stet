@@ -152,6 +152,13 @@ pub fn Locks.release(edit self, holder: Str) {
 }
 
 pub fn Locks.any_holder(self) -> Text? {
+  // No holder of a lock is overlooked.
+  claim every holder: Text {
+    every item: Text {
+      if result is none { @history(holder, item).is_empty() }
+    }
+  }
+
   if @items_by_holder.is_empty() { none } else { @items_by_holder.key_at(0) }
 }
 

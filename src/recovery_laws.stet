@@ -59,7 +59,8 @@ pub fn checkpoint_rebuilds(original: Database) -> ProofOnly<Bool> {
   claim succeeds and result
 
   records = original.checkpoint()
-  spec collections = original.collections.entry_list()
+  order = original.oldest_first()
+  spec collections = order.map(position => original.collections.entry_list()[position])
   spec unfinished = original.unfinished.entry_list()
   var rebuilt = Database()
   for at, record in records {
@@ -100,6 +101,10 @@ pub fn checkpoint_rebuilds(original: Database) -> ProofOnly<Bool> {
     }
 
     rebuilt.apply(record)
+  }
+
+  prove every position, entry in original.collections.entry_list() {
+    order.find(position) is some(i) and collections[i].key == entry.key
   }
 
   proof_only(are_alike(rebuilt, original))

@@ -45,6 +45,11 @@ pub fn Session.create(edit self, collection: Str, kind: Kind) {
 }
 
 pub fn Session.drop_collection(edit self, collection: Str) {
+  // Unless a drop is logged, nothing changes.
+  claim identical(@engine, old @engine)
+    or ((old @engine).database.kind_of(collection) is some(kind)
+      and @engine.records == (old @engine).records + [:dropped(collection, kind)])
+
   kind = @engine.database.collections.get(collection)?.kind
     else return @output.add("no collection {quote(collection)} to drop\n")
   if @reason_to_keep(collection) is some(reason) {
