@@ -36,7 +36,7 @@ set tags: blue
 |-|-|
 | `commute run STORE [SCRIPT]` | Runs a script, or standard input as it arrives. STORE is a folder, which is created if it's missing. |
 | `commute show STORE` | Prints what has been committed. |
-| `commute log STORE` | Prints the latest checkpoint, and each change since then with its inverse. It changes nothing. |
+| `commute log STORE` | Prints the latest checkpoint, and each change since then with its inverse, and each drop. It changes nothing. |
 
 After a crash, `run` and `show` first undo what was unfinished, and say so on standard error.
 
@@ -50,6 +50,7 @@ Words are quoted as in a shell, and `#` begins a comment.
 | Line | What it does |
 |-|-|
 | `create set C`, `create bag C`, `create queue C` | Creates the collection C, outside any transaction, unless it exists. |
+| `drop C` | Removes the empty collection C, outside any transaction. It can then be created again, as any kind. |
 | `T: begin`, `T: commit`, `T: abort` | Begins or ends a transaction named T. The name can then be used again. |
 | `T: begin retries N` | Begins one that starts over if it's a deadlock's victim, N times at most. |
 | `T: add C ITEM` | A set answers `yes` if the item is new, or else `no`. A bag or a queue answers `ok`. |
@@ -65,6 +66,20 @@ While a transaction waits, its later lines are held back and the others' go ahea
 a cycle, it's aborted, and unless it retries, its lines are skipped up to its next `begin`. A mistake
 ends the script as soon as its line is read, even if that would be held back or skipped. The end of a
 script aborts whatever is unfinished.
+
+### Dropping a collection
+`drop C` never waits. It prints the first of these that applies, and none of them is a mistake or
+affects the exit code.
+
+| It prints | When |
+|-|-|
+| `no collection C to drop` | C doesn't exist. |
+| `kept KIND C, as it isn't empty` | C has items, counting unfinished changes. |
+| `kept KIND C, as T is using it` | T has had an answer from C, and hasn't ended. It may have to undo a change there, or commit on what it saw. |
+| `kept KIND C, as T may still use it` | C is named in a line of T's that's held back, or that a retry could run again. |
+| `dropped KIND C` | C is gone, and no crash brings it back. |
+
+If several transactions are in the way, one of them is named.
 
 ### Names and conditions
 ```text
@@ -169,6 +184,15 @@ that the rules hold for whole transactions, is only tested.
   which lines are mistakes; when a victim starts over, and with which lines; and that the store ends as
   if each committed transaction's lines had run once, alone, in commit order.
 
+**Drops** (src/database.stet, src/locks.stet, src/engine.stet, src/session.stet)
+- A drop's record is accepted just when its collection exists, is of that kind and is empty. It
+  removes that collection, and leaves the others' items and all inverses as they were.
+- A `drop` line either logs that record, or changes no collection, lock or record. It leaves no lock
+  table under a dropped name.
+- A lock table that names no holder has no locks.
+- Only tested: which drops are refused and why, including finding the held-back and retried lines that
+  name a collection; that a dropped name acts as a fresh one; and a checkpoint's order.
+
 **The log** (src/engine.stet, src/runner.stet, src/store.stet, src/log_format.stet)
 - The engine's records add up to its database. This assumes that replaying a record returns. An
   answer comes with the record of its change, and a commit of any changes is logged.
@@ -191,9 +215,11 @@ that the rules hold for whole transactions, is only tested.
 - src/main.tests runs 1,200 random scripts through the whole program. It compares the printed answers,
   those of held-back lines included, and the reopened store with the model. Another 1,200 have names,
   conditions and retries. It runs each committed transaction's lines alone on the model, and checks
-  each skip, hold and retry.
+  each skip, hold and retry. In 600 more it checks each drop and refusal, and 100 are run both on
+  dropped names and on fresh ones.
 - It also tries simulated kills, power cuts and disk failures, mostly one at a time, on a fixed
-  script, on six random ones, and on the checkpoint that a growing log sets off. test/large.sh has a
-  real kill.
+  script, on one that drops collections, on six random ones, and on the checkpoint that a growing log
+  sets off. test/large.sh has a real kill.
 
-Checked on every call: a change or an inverse is only applied to a collection that it fits.
+Checked on every call: a change or an inverse is only applied to a collection that it fits, and a
+collection is only dropped if nobody holds a lock on it.
