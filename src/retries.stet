@@ -30,7 +30,16 @@ pub fn Retries.forget(edit self, name: Str) {
 }
 
 // Returns one of the transactions whose retry would come to a line that names the collection.
-pub fn Retries.later_user_of(self, collection: Str) -> Text? { @mentions.client_for(collection) }
+pub fn Retries.later_user_of(edit self, collection: Str) -> Text? {
+  if not @mentions.is_counting {
+    @mentions.start_counting()
+    for name, plan in @plans {
+      for line in plan.lines { @mentions.add(name, line) }
+    }
+  }
+
+  @mentions.client_for(collection)
+}
 
 pub fn Retries.is_held(self, name: Str) -> Bool { @plans.get(name) is some(plan) and plan.is_held }
 

@@ -60,11 +60,22 @@ pub fn Session.drop_collection(edit self, collection: Str) {
   @output.add("dropped {kind.name} {quote(collection)}\n")
 }
 
-fn Session.reason_to_keep(self, collection: Str) -> KeepReason? {
+fn Session.reason_to_keep(edit self, collection: Str) -> KeepReason? {
   if not @engine.database.collections[collection].is_empty() { return :not_empty }
   if @engine.user_of(collection) is some(name) { return :used_by(name) }
 
-  :needed_by(try (@mentions.client_for(collection) else @retries.later_user_of(collection)))
+  :needed_by(try (@held_back_user_of(collection) else @retries.later_user_of(collection)))
+}
+
+fn Session.held_back_user_of(edit self, collection: Str) -> Text? {
+  if not @mentions.is_counting {
+    @mentions.start_counting()
+    for name, backlog in @backlogs {
+      for line in backlog { @mentions.add(name, line) }
+    }
+  }
+
+  @mentions.client_for(collection)
 }
 
 // Fails with a ScriptError, and does nothing, if the command makes no sense here.
