@@ -135,12 +135,13 @@ for, whenever a transaction that used it ends or an operation may affect one of 
 open and 50 `size` waiting for them, 10,000 more adds take 2 s, and with 200 of each, 30 s.
 
 ## What's proved, and what's tested
-Each part below is proved by itself, for calls that return. That the engine fits them together, so
-that the rules hold for whole transactions, is only tested.
+Each part below is proved by itself, unless it panics or never ends. That the parts fit together is
+only tested. So are the rules for whole transactions, such as that their answers match commit order,
+and that no crash loses a reported commit or drop.
 
 **Pairs of operations** (src/laws.stet, src/collection.stet)
-- The conflict tables are exact for two operations in a row. A pair is judged to commute, outright
-  or given a spare copy, just when the other order gives the same answers and state.
+- Two operations in a row are judged to commute exactly when the other order gives the same answers
+  and state. For some pairs, that depends on whether the item has a spare copy.
 - An inverse can follow its change, and puts the collection back as it was. If one commuting
   operation came in between, the inverse leaves what that operation would have done alone.
 - A change adds or removes one copy of its own item, and disturbs nothing else. A set never holds an
@@ -149,17 +150,18 @@ that the rules hold for whole transactions, is only tested.
   lines describes. The proofs above compare orders, and take those as they are.
 
 **Waits** (src/locks.stet, src/lock_laws.stet, src/deadlock.stet)
-- The lock table's summaries find the holders that a search of every lock would (`must_wait` in
-  src/locks_terms.stet), except that a wait for the front of a queue names all who are in the way of
-  that, and may leave out the rest. A lock that clashes outright always causes a wait, and the
-  operation that's blamed is an unfinished one that clashes in the way that's stated.
-- Whichever other transactions abort, each one still has the copies that it has seen or removed. An
-  operation that has no blockers keeps that true, and so does a commit or an abort.
-- A waiter that `may_affect` skips would have to wait for just the same transactions.
-- The search for a deadlock finds a cycle of recorded waits just when its transaction is on one.
-- Only tested: that the engine gives the table its transactions' operations, releases them, and keeps
-  the recorded waits up to date; that a wait for a spare copy is really needed; that it's safe for a
-  take to end its own transaction's earlier `first`; and which transaction a deadlock aborts.
+- An operation that clashes with another transaction's lock has to wait, unless a spare copy helps.
+- A wait names just the transactions whose locks are in its way, and blames an operation of each that
+  clashes as stated. If some have taken another item from the front of the queue, it may name only
+  those.
+- A transaction never relies on a copy that other transactions' aborts could take away.
+- When another operation runs and a waiter isn't judged again, it would have had to wait for just the
+  same transactions.
+- The search for a deadlock finds one exactly when its transaction is on a cycle of recorded waits.
+- Only tested: that each operation takes its lock, and keeps it until its transaction ends; that the
+  recorded waits are up to date; that a wait for a spare copy is really needed; that it's safe for a
+  take to release its own transaction's lock from an earlier `first`; and when a deadlock is looked
+  for, and whom it aborts.
 
 **Aborts and recovery** (src/database.stet, src/recovery_laws.stet)
 - An abort takes back all of its transaction's changes, and nobody else's. What it took from a queue
@@ -167,11 +169,12 @@ that the rules hold for whole transactions, is only tested.
   has nothing to work on.
 - Recovery leaves nothing unfinished, and just the committed number of copies of each item. Aborts
   in any order leave those numbers.
-- Two transactions can be undone in either order, with the same queues too, if both orders go through
-  and they didn't take different items from one queue, which the lock table makes them wait to do.
+- Undoing two transactions in either order also leaves the same queues, if both orders go through.
+  This assumes that they didn't take different items from one queue, which the locks prevent.
 - A checkpoint's records are never refused, and rebuild the same collections and inverses.
-- Only tested: that the locks keep every inverse possible, so that aborts and recovery do go through,
-  and that a recovered queue is in commit order.
+- Only tested: that the engine undoes and logs each transaction that it aborts; that the locks keep
+  every inverse possible, so that aborts and recovery do go through; and that a recovered queue is in
+  commit order.
 
 **Conditions and retries** (src/answers.stet, src/retries.stet, src/laws.stet)
 - Given a try's named answers, a test passes just when it should, and never on a name with no answer.
@@ -181,30 +184,35 @@ that the rules hold for whole transactions, is only tested.
 - An operation's answer is always of the sort that its tests are checked against.
 - A victim is held for a retry just when it has one left, and that uses one up.
 - Only tested: that a try's named answers are its own, and never a "would answer" or an earlier try's;
-  which lines are mistakes; when a victim starts over, and with which lines; and that the store ends as
-  if each committed transaction's lines had run once, alone, in commit order.
+  which lines are mistakes; when a victim starts over, and with which lines; that it does so N times
+  at most; and that the store ends as if each committed transaction's lines had run once, alone, in
+  commit order.
 
 **Drops** (src/database.stet, src/locks.stet, src/engine.stet, src/session.stet)
-- A drop's record is accepted just when its collection exists, is of that kind and is empty. It
-  removes that collection, and leaves the others' items and all inverses as they were.
-- A `drop` line either logs that record, or changes no collection, lock or record. It leaves no lock
-  table under a dropped name.
-- A lock table that names no holder has no locks.
-- Only tested: which drops are refused and why, including finding the held-back and retried lines that
-  name a collection; that a dropped name acts as a fresh one; and a checkpoint's order.
+- Only an existing, empty collection can be dropped. That removes it, and leaves the others' items and
+  all inverses as they were.
+- A `drop` line either logs its drop, or changes no collection or lock and logs nothing.
+- The check for who is using a collection overlooks no lock, and a drop leaves no locks under its name.
+- Only tested: that `dropped` is printed just when the drop is logged; which drops go through, and
+  which are refused and why, including finding the held-back and retried lines that name a collection;
+  that a dropped name acts as a fresh one; and a checkpoint's order.
 
 **The log** (src/engine.stet, src/runner.stet, src/store.stet, src/log_format.stet)
-- The engine's records add up to its database. This assumes that replaying a record returns. An
-  answer comes with the record of its change, and a commit of any changes is logged.
-- A run prints nothing on standard output until all the records so far have been appended. An append
-  writes the frame of just those records at the end of the log, and then syncs it.
+- Replaying the engine's records gives the collections and inverses that it has in memory. There's a
+  record for each operation that changes something, and for each commit of such changes.
+- A run prints nothing on standard output until all the records so far have been appended to the log
+  file that it has open, and synced.
 - A run takes a checkpoint only when no records are waiting to be appended, and appends nothing after
-  an append or a checkpoint has failed. A checkpoint only succeeds after a durable save, and then an
-  open.
-- A frame reads back as the records that it was made of, and zeros after the last frame are never
-  taken for damage.
-- Only tested: opening a store, what a checkpoint saves and where, finding the frames in a log,
-  otherwise telling damage from a torn write, reading scripts, and the words that are printed.
+  an append or a checkpoint has failed. A checkpoint only succeeds once it has saved a file durably,
+  and then opened one to append to.
+- The bytes of one undamaged write read back as the records that were written.
+- Past the checkpoint, damage is never reported where only zeros are left, as after a power cut. That
+  holds even if the zeros have replaced reported commits.
+- Only tested: opening a store, and keeping other commands out of it; what a checkpoint saves; reading
+  a whole log back; noticing damage, and telling it from an unfinished write; reading scripts; and the
+  words that are printed.
+- Not proved, and not always true: that a checkpoint goes to the store that the run opened. If STORE
+  comes to name another store during a run, that one is overwritten (REVIEWS.md).
 
 **Tests**
 - src/schedules.tests checks the engine against a serial model after every move: answers match every
