@@ -80,3 +80,91 @@ README.md or NOTES.md admits each of these but the last. I tried them, and each 
 - Empty names, keywords as names, `#` inside a word, escapes, control characters, and escapes for NUL or
   for invalid UTF-8.
 - 100,000 queues created, drained and dropped (0.3 s), and a chain of 100,000 waits (2 s).
+
+## 2027-01-08, at 8109e9c
+This review looked where the one above didn't. It found three more bugs, worst first, all of memory or
+time. It found no wrong answer. The code hasn't changed since, so the two bugs above still stand.
+
+### 3. A thousand bookings take 5.6 GiB of memory
+This is README.md's own example under "Retries", with 1,000 bookings in place of 400. The script is 99 KB.
+```sh
+awk 'BEGIN {
+  n = 1000; print "create set seats"
+  for (i = 0; i < n; i++) print "t" i ": begin retries 9999\nt" i ": size seats as n"
+  for (i = 0; i < n; i++) print "t" i ": if n below " n / 2 " then add seats " i
+  for (i = 0; i < n; i++) print "t" i ": commit"
+}' > bookings
+commute run data bookings | wc -l
+```
+**Right answer:** its output, in tens of MiB. The store ends with 500 items, and only 1,000 transactions
+are ever open. README.md warns of the time and the lines, but charges memory only to collections and
+unfinished changes. When I sent each `commit` only after the one before was answered, the run printed
+the same bytes and peaked at 43 MiB.
+
+**What it did:** its resident memory peaked at 5,714 MiB. 400 bookings took 374 MiB, and 800 took
+2,949 MiB. At that rate 2,000 would need about 45 GiB, which I didn't try.
+
+### 4. A chain of waits takes minutes, depending on the order in which they begin
+Each transaction adds to its own set, and then reads its neighbor's. The odd ones read first.
+```sh
+awk -v step=2 'BEGIN {
+  n = 60000
+  for (i = 0; i < n; i++) print "create set s" i "\nt" i ": begin\nt" i ": add s" i " x"
+  for (k = 1; k <= step; k++) for (i = k; i < n; i += step) print "t" i ": contains s" i - 1 " x"
+  for (i = 0; i < n; i++) print "t" i ": commit"
+}' > chain
+commute run data chain | wc -l
+```
+**Right answer:** its 359,997 lines in about a second. With `step=1` the same waits take 0.6 s. No
+collection has more than one waiter or one holder, and there's no deadlock, so neither bug 2 nor any
+limit in README.md covers it.
+
+**What it did:** it took 327 s. 20,000 transactions took 13 s, and 10,000 took 4 s.
+
+### 5. One commit that frees a waiter on each of many queues takes minutes
+```sh
+awk 'BEGIN {
+  n = 400000; print "w: begin"
+  for (i = 0; i < n; i++) print "create queue q" i "\nw: add q" i " job"
+  for (i = 0; i < n; i++) print "t" i ": begin\nt" i ": take-first q" i "\nt" i ": commit"
+  print "w: commit"
+}' > batches
+commute run data batches | wc -l
+```
+**Right answer:** its 2,400,001 lines within seconds. Unlike in bug 2, each queue has just one waiter.
+With `w: commit` ahead of the workers, the script takes 3 s.
+
+**What it did:** it took 247 s. It only hurts at this scale: 20,000 queues took 0.5 s.
+
+### For the owner to decide
+README.md or NOTES.md admits the first two, and the third in part.
+- **Zeros over a crashed log lose every commit that they cover.** I ran 20 commits, one at a time, and
+  `crash`, and zeroed all that followed the checkpoint. `show` lost all 20 and their collection, called
+  them `an unfinished write`, and exited with 0.
+- **A deadlock can abort a transaction that would have committed.** `a` and `b` each added x to a bag,
+  `c` waited to remove one, and `a` then waited for `c`. `a` was aborted, though the next line,
+  `b: commit`, would have freed `c`.
+- **Open readers are slow even if nothing waits or changes.** 100,000 transactions each ran `size` on one
+  empty set, and then all committed, in 139 s. README.md gives this cost only for sharing an item.
+- **A backup made of hard links changes with its original.** After `cp -al data backup`, a run on `data`
+  took the only job and dropped its queue. `show backup` then printed nothing, and exited with 0.
+- **A `show` makes a run fail.** A run that began while `show` was reading a large store was refused,
+  with exit code 3. NOTES.md only speaks of a run keeping others out.
+- **A script with CR alone for line ends does nothing if it begins with a comment,** and exits with 0.
+
+### Tried, with no bug found
+- Whether each wait is needed: 200,000 random scripts of two to four transactions on one collection,
+  with 322,798 waits, against a model that tries every interleaving of the open transactions. No wait
+  was needless or outlasted its reason. Each "would answer" was right, and each operation that was
+  blamed was another's, unfinished, and on the line given.
+- 6,000 runs, crashing runs, `show`s and `log`s, racing four at a time from before their store existed.
+  It ended with just the reported commits.
+- Quoting against bash: 50,000 random words, and every character that can stand between single quotes
+  on a line. All were read as bash reads them, and printed so that they read back.
+- A crashed store from before names and drops (bda6989), with an unfinished transaction in its checkpoint.
+- Closed standard streams, non-blocking pipes, a FIFO as the script, input that comes a byte at a time,
+  a line of 20 MB, and SIGINT, SIGTERM and SIGHUP with a transaction open.
+- One store inside another, `.` and `..` as the store, odd names for it, a log that links within its
+  folder, and a log's permissions across a checkpoint.
+- 20,000 deadlocks in a row, 20,000 victims held for one transaction, and 80,000 held-back transactions
+  of four clients: each under a second.
