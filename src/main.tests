@@ -1,8 +1,9 @@
 // These tests run the real main on a simulated machine.
+import io
 import random
 import server/scenarios {
   CommandResult, becomes_true, power_loss, read_file_bytes, run_command, check_concurrent,
-  start_command, wait, write_file,
+  main_host, start_command, wait, write_file,
 }
 import ./model { Model }
 import ./operation { Operation, Verb }
@@ -672,4 +673,21 @@ test "a log that has grown is replaced by a checkpoint, unasked" with scenarios 
 
 test "whatever fails as a growing log is replaced, no reported commit is lost" with scenarios {
   scenarios.run(main, autostart: false, () => check_under_faults(large_setup(), growing_parts()))
+}
+
+test "a run carries on in a store that's moved aside, and spares the one that takes its place"
+    with scenarios {
+  scenarios.run(main, autostart: false, () => {
+    process = start_command("run db")
+    process.type_text("create set old\n")
+    expect becomes_true(1s, () => process.stdout() == "created set old\n")
+    main_host().run_function(() => io.rename("db", "aside") catch e { panic("{e}") })
+    expect run_script("create set new\nu: begin\nu: add new z\nu: commit").exit_code == 0
+
+    process.type_text("t: begin\nt: add old y\nt: commit\n")
+    process.close_input()
+    expect process.wait_for_exit(1s) == 0 and process.stderr() == ""
+    expect run_command("show db") == CommandResult { stdout: "set new: z\n" }
+    expect run_command("show aside") == CommandResult { stdout: "set old: y\n" }
+  })
 }
