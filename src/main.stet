@@ -44,6 +44,14 @@ fn run(options: Run) -> u8 {
 }
 
 fn dispatch(command: Command) -> u8 {
+  // A command opens one folder at most to change, and changes nothing by a path, which could have
+  // come to name another store.
+  claim io.Folder.open_or_create.calls.size + io.Folder.open_to_edit.calls.size <= 1
+  claim never uses files except [
+    files.read, io.Folder.open_or_create, io.Folder.open_to_edit, io.Folder.lock, io.Folder.save,
+    io.Folder.sync, io.Folder.open_to_write, io.File.write_at, io.File.sync,
+  ]
+
   match command {
     :run(options) => return run(options)
     :show(options) => {

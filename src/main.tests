@@ -1,6 +1,8 @@
 // These tests run the real main on a simulated machine.
+import file_details
 import io
 import random
+import sim
 import server/scenarios {
   CommandResult, becomes_true, power_loss, read_file_bytes, run_command, check_concurrent,
   main_host, start_command, wait, write_file,
@@ -681,7 +683,7 @@ test "a run carries on in a store that's moved aside, and spares the one that ta
     process = start_command("run db")
     process.type_text("create set old\n")
     expect becomes_true(1s, () => process.stdout() == "created set old\n")
-    main_host().run_function(() => io.rename("db", "aside") catch e { panic("{e}") })
+    on_machine(() => io.rename("db", "aside"))
     expect run_script("create set new\nu: begin\nu: add new z\nu: commit").exit_code == 0
 
     process.type_text("t: begin\nt: add old y\nt: commit\n")
@@ -689,5 +691,51 @@ test "a run carries on in a store that's moved aside, and spares the one that ta
     expect process.wait_for_exit(1s) == 0 and process.stderr() == ""
     expect run_command("show db") == CommandResult { stdout: "set new: z\n" }
     expect run_command("show aside") == CommandResult { stdout: "set old: y\n" }
+  })
+}
+
+fn on_machine(change: fn() fails io.Error) {
+  main_host().run_function(() => change() catch e { panic("{e}") })
+}
+
+fn log_of(store: Str) -> List<u8> { read_file_bytes("{store}/log") else panic("there's no log") }
+
+test "whenever STORE comes to name another store, a command keeps to one of them" with scenarios {
+  (command, is_link, is_torn) = (each("run db", "show db"), each(true, false), each(true, false))
+  operation = each(1..=90)
+  scenarios.run(main, autostart: false, () => {
+    for store in ["blue", "green"] {
+      _ = run_command("run {store}", input: "create set {store}")
+      if is_torn { write_file("{store}/log", concat([log_of(store), "torn"])) }
+    }
+
+    (blue, green) = (log_of("blue"), log_of("green"))
+    on_machine(() => if is_link {
+      file_details.make_symlink("blue", "db")
+    } else {
+      io.rename("blue", "db")
+    })
+
+    input = "create set s\ncheckpoint\nt: begin\nt: add s x\nt: commit"
+    (result, swap) = sim.pause_at_file_operation(
+      operation,
+      1m,
+      () => run_command(command, input),
+      _ => on_machine(() => {
+        if is_link { io.remove("db") } else { io.rename("db", "blue") }
+        file_details.make_symlink("green", "db")
+      }),
+    )
+
+    if swap is none { return }
+    expect operation < 90  // So no operation was left out.
+
+    expect log_of("green") == green or log_of("blue") == blue
+    expect result.exit_code == 0
+    (opened, other) = if log_of("green") == green { ("blue", "green") } else { ("green", "blue") }
+    on_machine(() => { expect io.list_names("./{other}") == ["log"] })
+    held = if command == "run db" { "set {opened}:\nset s: x\n" } else { result.stdout }
+    expect held.starts_with("set {opened}:\n")
+    expect run_command("show {opened}") == CommandResult { stdout: held }
   })
 }
