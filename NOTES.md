@@ -28,6 +28,7 @@
    fast.
 10. Once I'm told that a collection was dropped, no crash brings it back.
 11. A collection that's created under a dropped one's name acts just as one with a fresh name would.
+12. A command never changes a store other than the one that it opened.
 
 ## Other rules
 - Whether two operations conflict can depend on a bag's or a queue's copies, as well as on arguments
@@ -47,6 +48,7 @@
 - Names and items are UTF-8 with no NUL, as a shell's words are, and are compared byte for byte.
 - A script's lines may end in CR LF, but a byte-order mark isn't skipped.
 - `run` takes a folder with no log for a new store, even if it once had one.
+- A store's `log` may be a link, if that never leaves the store's folder on the way to its file.
 - A queue has no `remove`, and a set or a bag has no `first` or `take-first`. Creating a collection
   that exists as another kind is a mistake.
 - A checkpoint lists the collections in the order that they were created, whatever has been dropped.

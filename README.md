@@ -40,6 +40,9 @@ set tags: blue
 
 After a crash, `run` and `show` first undo what was unfinished, and say so on standard error.
 
+If STORE is moved while a command runs, or comes to name another store, the command carries on in the
+one that it opened. If that one is removed, a run stops at its next checkpoint, with exit code 3.
+
 The exit code is 1 if a transaction was aborted without asking to be and wasn't retried, 2 for a
 mistake in the command line or the script, 3 if the store is damaged or in use or a read or write
 fails, and 4 after `crash`.
@@ -205,14 +208,13 @@ and that no crash loses a reported commit or drop.
 - A run takes a checkpoint only when no records are waiting to be appended, and appends nothing after
   an append or a checkpoint has failed. A checkpoint only succeeds once it has saved a file durably,
   and then opened one to append to.
+- A command opens at most one folder to change, and changes files only through that, never by a path.
 - The bytes of one undamaged write read back as the records that were written.
 - Past the checkpoint, damage is never reported where only zeros are left, as after a power cut. That
   holds even if the zeros have replaced reported commits.
 - Only tested: opening a store, and keeping other commands out of it; what a checkpoint saves; reading
   a whole log back; noticing damage, and telling it from an unfinished write; reading scripts; and the
   words that are printed.
-- Not proved, and not always true: that a checkpoint goes to the store that the run opened. If STORE
-  comes to name another store during a run, that one is overwritten (REVIEWS.md).
 
 **Tests**
 - src/schedules.tests checks the engine against a serial model after every move: answers match every
@@ -227,7 +229,8 @@ and that no crash loses a reported commit or drop.
   dropped names and on fresh ones.
 - It also tries simulated kills, power cuts and disk failures, mostly one at a time, on a fixed
   script, on one that drops collections, on six random ones, and on the checkpoint that a growing log
-  sets off. test/large.sh has a real kill.
+  sets off. It swaps the store for another before each file operation of a `run` and a `show`.
+  test/large.sh has a real kill.
 
 Checked on every call: a change or an inverse is only applied to a collection that it fits, and a
 collection is only dropped if nobody holds a lock on it.

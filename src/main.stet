@@ -6,7 +6,7 @@ import ./database { Inconsistent }
 import ./log_format { Damage }
 import ./report
 import ./runner
-import ./store { InUse }
+import ./store { InUse, Removed }
 
 // A store of sets, bags and queues, whose transactions overlap whenever their operations commute.
 type Command =
@@ -46,10 +46,17 @@ fn run(options: Run) -> u8 {
 fn dispatch(command: Command) -> u8 {
   // A command opens one folder at most to change, and changes nothing by a path, which could have
   // come to name another store.
-  claim io.Folder.open_or_create.calls.size + io.Folder.open_to_edit.calls.size <= 1
+  claim io.Folder.open_to_edit.calls.size <= 1  // open_or_create calls it too.
   claim never uses files except [
-    files.read, io.Folder.open_or_create, io.Folder.open_to_edit, io.Folder.lock, io.Folder.save,
-    io.Folder.sync, io.Folder.open_to_write, io.File.write_at, io.File.sync,
+    files.read,
+    io.Folder.open_or_create,
+    io.Folder.open_to_edit,
+    io.Folder.lock,
+    io.Folder.save,
+    io.Folder.sync,
+    io.Folder.open_to_write,
+    io.File.write_at,
+    io.File.sync,
   ]
 
   match command {
@@ -71,6 +78,7 @@ fn main() -> u8 {
     message = match e {
       io.Error(error) => "{error}"
       InUse(_) => "the store is in use by another process"
+      Removed(_) => "the store was removed during the run"
       Damage(:not_a_log) => "the store is damaged, or isn't one: its log doesn't begin like one"
       Damage(:bad_frame(offset)) => "the store is damaged: its log can't be read from byte {offset}"
       Inconsistent(_) => "the store is damaged: its log has a change that can't be made"

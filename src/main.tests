@@ -730,12 +730,42 @@ test "whenever STORE comes to name another store, a command keeps to one of them
     if swap is none { return }
     expect operation < 90  // So no operation was left out.
 
-    expect log_of("green") == green or log_of("blue") == blue
+    is_green = log_of("green") != green or result.stdout.contains("green")
+    expect not is_green or log_of("blue") == blue
     expect result.exit_code == 0
-    (opened, other) = if log_of("green") == green { ("blue", "green") } else { ("green", "blue") }
+    (opened, other) = if is_green { ("green", "blue") } else { ("blue", "green") }
     on_machine(() => { expect io.list_names("./{other}") == ["log"] })
     held = if command == "run db" { "set {opened}:\nset s: x\n" } else { result.stdout }
     expect held.starts_with("set {opened}:\n")
     expect run_command("show {opened}") == CommandResult { stdout: held }
+  })
+}
+
+test "a run whose store is removed says so, and spares the one that takes its place"
+    with scenarios {
+  with_store(() => {
+    process = start_command("run db")
+    process.type_text("create set old\n")
+    expect becomes_true(1s, () => process.stdout() == "created set old\n")
+    on_machine(() => io.remove_tree("db"))
+    expect run_script("create set new").exit_code == 0
+
+    process.close_input()
+    expect process.wait_for_exit(1s) == 3
+    expect process.stderr() == "commute: the store was removed during the run\n"
+    expect run_command("show db") == CommandResult { stdout: "set new:\n" }
+  })
+}
+
+test "a log that links to a file in its folder is followed, and stays a link" with scenarios {
+  with_store(() => {
+    on_machine(() => {
+      io.rename("db/log", "db/real")
+      file_details.make_symlink("real", "db/log")
+    })
+
+    expect run_script("create set s").exit_code == 0
+    on_machine(() => io.rename("db/real", "db/log"))
+    expect run_command("show db") == CommandResult { stdout: "queue q: a\nset s:\n" }
   })
 }

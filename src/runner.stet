@@ -36,7 +36,7 @@ pub fn run(folder: Path, take input: io.Reader) -> Ending {
 
   // A log that's only a checkpoint has no end that could pass for torn, so all damage to it shows.
   if disk.bytes_since_checkpoint() > 0 {
-    checkpoint(session, edit disk) catch e {
+    checkpoint(session, edit disk) catch io.Error(e) {
       io.print_error("commute: all is saved, but the log couldn't be compacted: {e}")
     }
   }

@@ -4,27 +4,45 @@ import io
 import ./database { Database, Record, Rollback }
 import ./log_format { Contents }
 
+const log_name = "log"
+
 // The log may grow by this much, or by the size of its checkpoint, before it's replaced.
 const min_growth_bytes = 1 << 20
 
 unique type LogFile { file: io.File, salt: List<u8>, checkpoint_end: Size, size: Size }
 
-pub unique type Store { folder: Path, lock: io.Lock, log: LogFile }
+// A store's folder is opened once, as its path may come to name another store at any time.
+unique type Home { folder: io.Folder, log_path: Text }
+
+pub unique type Store { home: Home, lock: io.Lock, log: LogFile }
 
 pub data InUse {}
+pub data Removed {}
 
 pub data Recovery { database: Database, rollbacks: List<Rollback> = [], torn_size: Size = 0 }
 
-fn log_path(folder: Path) -> Path { "{folder}/log" }
+// `folder` was opened at `path`. A Folder follows no links, so a log that is one is resolved here.
+fn Home.new(take folder: io.Folder, path: Path) -> Home {
+  if folder.stat(log_name)?.kind != :link { return Home { folder, log_path: log_name } }
 
-fn lock_folder(folder: Path, shared: Bool) -> io.Lock {
-  io.lock("{folder}/", 0s, shared) catch io.Error { reason: :busy, .. } { fail InUse {} }
+  target = io.real_path("{path}/{log_name}")
+  log_path = target.strip_prefix("{io.real_path(path)}/") else fail folder.error(log_name, :denied)
+  is_unmoved =
+    io.stat(path) is some(named) and folder.stat() is some(opened) and named.is_same_file(opened)
+  if not is_unmoved { fail io.error(path, :changed) }
+  Home { folder, log_path }
+}
+
+fn Home.lock(self, shared: Bool) -> io.Lock {
+  @folder.lock(0s, shared) catch io.Error { reason: :busy, .. } { fail InUse {} }
 }
 
 // Reads the log without changing the store.
-pub fn read_log(folder: Path) -> Contents {
-  _lock = lock_folder(folder, shared: true)
-  log_format.decode(io.read(log_path(folder)))
+pub fn read_log(path: Path) -> Contents { Home(io.Folder.open_to_read(path), path).read_log() }
+
+fn Home.read_log(self) -> Contents {
+  _lock = @lock(shared: true)
+  log_format.decode(@folder.read(@log_path))
 }
 
 // Repeats all that the log records, and then undoes the transactions that never ended.
@@ -43,45 +61,47 @@ fn needs_rewrite(contents: Contents, recovery: Recovery) -> Bool {
 }
 
 // Changes the store only if it has to be recovered.
-pub fn read_committed(folder: Path) -> Recovery {
-  contents = read_log(folder)
+pub fn read_committed(path: Path) -> Recovery {
+  home = Home(io.Folder.open_to_edit(path), path)
+  contents = home.read_log()
   recovery = recover(contents)
-  if needs_rewrite(contents, recovery) { return open(folder).1 }
+  if needs_rewrite(contents, recovery) { return open_in(home).1 }
 
-  io.sync_parent(log_path(folder))  // The run that replaced the log may have been killed just then.
+  home.folder.sync()  // The run that replaced the log may have been killed just then.
   recovery
 }
 
 // Creates the store if it's missing.
-pub fn open(folder: Path) -> (Store, Recovery) {
-  io.make_folders(folder)
-  lock = lock_folder(folder, shared: false)
-  if not io.exists(log_path(folder)) {
-    log = write_checkpoint(folder, Database())
-    return (Store { folder, lock, log }, Recovery { database: Database() })
+pub fn open(path: Path) -> (Store, Recovery) { open_in(Home(io.Folder.open_or_create(path), path)) }
+
+fn open_in(take home: Home) -> (Store, Recovery) {
+  lock = home.lock(shared: false)
+  if not home.folder.exists(log_name) {
+    log = home.write_checkpoint(Database())
+    return (Store { home, lock, log }, Recovery { database: Database() })
   }
 
-  contents = log_format.decode(io.read(log_path(folder)))
+  contents = log_format.decode(home.folder.read(home.log_path))
   recovery = recover(contents)
 
   log = if needs_rewrite(contents, recovery) {
-    write_checkpoint(folder, recovery.database)
+    home.write_checkpoint(recovery.database)
   } else {
-    open_at_checkpoint(folder, contents.salt, contents.size)
+    home.open_at_checkpoint(contents.salt, contents.size)
   }
 
-  (Store { folder, lock, log }, recovery)
+  (Store { home, lock, log }, recovery)
 }
 
-fn write_checkpoint(folder: Path, database: Database) -> LogFile {
+fn Home.write_checkpoint(self, database: Database) -> LogFile {
   salt = Random.bytes(log_format.salt_size)
   start = log_format.encode_start(salt, database.checkpoint())
-  io.save(log_path(folder), start)
-  open_at_checkpoint(folder, salt, start.size)
+  @folder.save(@log_path, start)
+  @open_at_checkpoint(salt, start.size)
 }
 
-fn open_at_checkpoint(folder: Path, salt: [u8], size: Size) -> LogFile {
-  LogFile { file: io.open_to_write(log_path(folder)), salt, checkpoint_end: size, size }
+fn Home.open_at_checkpoint(self, salt: [u8], size: Size) -> LogFile {
+  LogFile { file: @folder.open_to_write(@log_path), salt, checkpoint_end: size, size }
 }
 
 // Makes the records durable, all or none. After a failure the store has to be opened again.
@@ -119,10 +139,13 @@ pub fn Store.is_checkpoint_due(self) -> Bool {
 pub fn Store.checkpoint(edit self, database: Database) {
   // It only succeeds if the new log was saved durably and then opened, so that no later append goes
   // to the file that it replaced.
-  claim before io.save(_, _, is_durable) { is_durable }
+  claim before io.Folder.save(_, _, _, _, is_durable) { is_durable }
   claim if succeeds {
-    io.save returned _ and after io.save(_, _, _) returned _ { io.open_to_write returned _ }
+    io.Folder.save returned _
+      and after io.Folder.save(_, _, _, _, _) returned _ { io.Folder.open_to_write returned _ }
   }
 
-  @log = write_checkpoint(@folder, database)
+  @log = @home.write_checkpoint(database) catch io.Error { reason: :missing, .. } {
+    fail Removed {}
+  }
 }
