@@ -769,3 +769,24 @@ test "a log that links to a file in its folder is followed, and stays a link" wi
     expect run_command("show db") == CommandResult { stdout: "queue q: a\nset s:\n" }
   })
 }
+
+test "a log whose last write has a damaged byte is kept, before that write is dropped"
+    with scenarios {
+  (command, stdout) = each(("show db", "queue q: a\n"), ("run db", ""))
+  with_store(() => {
+    readable_size = log_of("db").size
+    commits = "t: begin\nt: add q b\nt: commit\n".repeat(20)
+    expect run_script("create set s\n{commits}drop s\ncrash\n").exit_code == 4
+    var damaged = log_of("db")
+    damaged[damaged.size - 5] ^= 1
+    write_file("db/log", damaged)
+
+    stderr = """
+      recovery: dropped an unfinished write of {damaged.size - readable_size} bytes
+      recovery: kept the old log as log.kept-1
+
+      """
+    expect run_command(command) == CommandResult { stdout, stderr }
+    expect read_file_bytes("db/log.kept-1") == damaged
+  })
+}
