@@ -790,3 +790,27 @@ test "a log whose last write has a damaged byte is kept, before that write is dr
     expect read_file_bytes("db/log.kept-1") == damaged
   })
 }
+
+// Leaves db with an unfinished take and a torn write, and returns its log.
+fn tear_log() -> List<u8> {
+  expect run_script("ann: begin\nann: take-first q\ncrash").exit_code == 4
+  write_file("db/log", concat([log_of("db"), "torn"]))
+  log_of("db")
+}
+
+test "whatever fails during recovery, the old log survives whole, and earlier copies do too"
+    with scenarios {
+  command = each("show db", "run db")
+  with_store(() => {
+    torn = tear_log()
+    write_file("db/log.kept-1", "earlier")
+    result = simulate(() => run_command(command))
+    power_loss()
+    kept = read_file_bytes("db/log.kept-2")
+    expect kept == torn or (kept is none and log_of("db") == torn and result.exit_code != 0)
+
+    expect run_command("show db").stdout == "queue q: a\n"
+    expect read_file_bytes("db/log.kept-1") == "earlier".bytes
+    expect read_file_bytes("db/log.kept-2") == torn
+  })
+}

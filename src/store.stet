@@ -75,6 +75,24 @@ pub fn read_committed(path: Path) -> Recovery {
 pub fn open(path: Path) -> (Store, Recovery) { open_in(Home(io.Folder.open_or_create(path), path)) }
 
 fn open_in(take home: Home) -> (Store, Recovery) {
+  // A log that couldn't be read to its end is only replaced once all of it is safe in a new file.
+  claim before io.Folder.save(_, _, _, _, _) {
+    every log_format.decode(bytes) returned contents {
+      if contents.torn_size > 0 {
+        any io.Folder.save_new(_, _, kept, _, is_durable) returned _ {
+          kept == bytes and is_durable
+        }
+      }
+    }
+  }
+
+  // Nor is it appended to, which would overwrite its end.
+  claim if succeeds {
+    after log_format.decode(_) returned contents {
+      if contents.torn_size > 0 { io.Folder.save returned _ }
+    }
+  }
+
   lock = home.lock(shared: false)
   if not home.folder.exists(log_name) {
     log = home.write_checkpoint(Database())
