@@ -29,6 +29,7 @@
 10. Once I'm told that a collection was dropped, no crash brings it back.
 11. A collection that's created under a dropped one's name acts just as one with a fresh name would.
 12. A command never changes a store other than the one that it opened.
+13. Recovery never destroys bytes that it couldn't read, even if it's itself cut off by a crash.
 
 ## Other rules
 - Whether two operations conflict can depend on a bag's or a queue's copies, as well as on arguments
@@ -48,7 +49,8 @@
 - Names and items are UTF-8 with no NUL, as a shell's words are, and are compared byte for byte.
 - A script's lines may end in CR LF, but a byte-order mark isn't skipped.
 - `run` takes a folder with no log for a new store, even if it once had one.
-- A store's `log` may be a link, if that never leaves the store's folder on the way to its file.
+- A store's `log` may be a link, if that never leaves the store's folder on the way to its file,
+  and doesn't lead to a `log.kept-N`.
 - A queue has no `remove`, and a set or a bag has no `first` or `take-first`. Creating a collection
   that exists as another kind is a mistake.
 - A checkpoint lists the collections in the order that they were created, whatever has been dropped.
@@ -67,3 +69,5 @@
   unfinished one, and is reported and dropped as one. So is damage that reaches the end and leaves
   none of its writes' headers. Such a log that's cut short is read as far as it goes. Any other damage
   makes every command refuse the store.
+- A kept copy has the log's mode, less the umask. If recovery fails or is cut off after keeping one, the
+  next recovery keeps another.

@@ -38,7 +38,11 @@ set tags: blue
 | `commute show STORE` | Prints what has been committed. |
 | `commute log STORE` | Prints the latest checkpoint, and each change since then with its inverse, and each drop. It changes nothing. |
 
-After a crash, `run` and `show` first undo what was unfinished, and say so on standard error.
+After a crash, `run` and `show` first undo what was unfinished, and say so on standard error. If
+they can't read the log's last write, they take it for an unfinished one and drop it, though it may be
+a damaged one with reported commits. So they first keep the whole old log in the store's folder, as
+`log.kept-N` with the lowest unused N, and say that too. If they can't, they leave the log as it was,
+and exit with 3. No command changes or removes a copy, or reads it as the store.
 
 If STORE is moved while a command runs, or comes to name another store, the command carries on in the
 one that it opened. If that one is removed, a run stops at its next checkpoint, with exit code 3.
@@ -209,12 +213,14 @@ and that no crash loses a reported commit or drop.
   an append or a checkpoint has failed. A checkpoint only succeeds once it has saved a file durably,
   and then opened one to append to.
 - A command opens at most one folder to change, and changes files only through that, never by a path.
+- If the reader leaves out the end of a log, the store only opens once that log has been replaced, and
+  it's only replaced once all its bytes have been saved durably in a new file.
 - The bytes of one undamaged write read back as the records that were written.
 - Past the checkpoint, damage is never reported where only zeros are left, as after a power cut. That
   holds even if the zeros have replaced reported commits.
-- Only tested: opening a store, and keeping other commands out of it; what a checkpoint saves; reading
-  a whole log back; noticing damage, and telling it from an unfinished write; reading scripts; and the
-  words that are printed.
+- Only tested: the rest of opening a store, and keeping other commands out of it; a copy's name, and
+  that it's left alone; what a checkpoint saves; reading a whole log back; noticing damage, and telling
+  it from an unfinished write; reading scripts; and the words that are printed.
 
 **Tests**
 - src/schedules.tests checks the engine against a serial model after every move: answers match every
@@ -228,9 +234,9 @@ and that no crash loses a reported commit or drop.
   each skip, hold and retry. In 600 more it checks each drop and refusal, and 100 are run both on
   dropped names and on fresh ones.
 - It also tries simulated kills, power cuts and disk failures, mostly one at a time, on a fixed
-  script, on one that drops collections, on six random ones, and on the checkpoint that a growing log
-  sets off. It swaps the store for another before each file operation of a `run` and a `show`.
-  test/large.sh has a real kill.
+  script, on one that drops collections, on six random ones, on the checkpoint that a growing log sets
+  off, and on the recovery of a torn log. It swaps the store for another before each file operation of
+  a `run` and a `show`. test/large.sh has a real kill.
 
 Checked on every call: a change or an inverse is only applied to a collection that it fits, and a
 collection is only dropped if nobody holds a lock on it.

@@ -53,6 +53,7 @@ fn dispatch(command: Command) -> u8 {
     io.Folder.open_to_edit,
     io.Folder.lock,
     io.Folder.save,
+    io.Folder.save_new,
     io.Folder.sync,
     io.Folder.open_to_write,
     io.File.write_at,

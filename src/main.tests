@@ -221,6 +221,7 @@ test "after a kill, log has each change's inverse, and show leaves the change ou
     expect shown.exit_code == 0 and shown.stdout == "queue q: a\n"
     expect shown.stderr.lines() == [
       "recovery: dropped an unfinished write of 4 bytes",
+      "recovery: kept the old log as log.kept-1",
       "recovery: aborted ann",
       "  undo: push-front q a",
     ]
@@ -812,5 +813,82 @@ test "whatever fails during recovery, the old log survives whole, and earlier co
     expect run_command("show db").stdout == "queue q: a\n"
     expect read_file_bytes("db/log.kept-1") == "earlier".bytes
     expect read_file_bytes("db/log.kept-2") == torn
+  })
+}
+
+fn expect_files(names: Str) {
+  on_machine(() => { expect io.list_names("db").join(" ") == names })
+}
+
+test "a copy takes the lowest unused number, and is only made when bytes are dropped"
+    with scenarios {
+  with_store(() => {
+    _ = run_script("ann: begin\nann: take-first q\ncrash")
+    expect run_command("show db").stderr == "recovery: aborted ann\n  undo: push-front q a\n"
+    _ = tear_log()
+    expect run_command("log db").exit_code == 0
+    expect_files("log")
+
+    write_file("db/log.kept-2", "earlier")
+    expect run_command("show db").stderr.contains("as log.kept-1\n")
+    _ = tear_log()
+    expect run_command("show db").stderr.contains("as log.kept-3\n")
+    expect_files("log log.kept-1 log.kept-2 log.kept-3")
+  })
+}
+
+test "with room for a checkpoint but not for the copy, the log is left as it was" with scenarios {
+  command = each("show db", "run db")
+  with_store(() => {
+    torn = concat([tear_log(), "x".repeat(20_000)])
+    write_file("db/log", torn)
+    main_host().edit_disk(disk => { disk.free_bytes = 10_000 })
+    result = run_command(command)
+    expect result.exit_code == 3 and result.stdout == "" and result.stderr.contains("db/log.kept-1")
+    expect log_of("db") == torn
+    expect_files("log")
+  })
+}
+
+test "a private log's copy is private" with scenarios {
+  with_store(() => {
+    _ = tear_log()
+    on_machine(() => file_details.chmod("db/log", 0o600))
+    expect run_command("show db").exit_code == 0
+    on_machine(() => {
+      expect file_details.metadata("db/log.kept-1", false)?.mode == 0o600
+    })
+  })
+}
+
+test "a copy isn't read or changed through a log that links to it" with scenarios {
+  command = each("show db", "run db", "log db")
+  with_store(() => {
+    torn = tear_log()
+    on_machine(() => {
+      io.rename("db/log", "db/log.kept-1")
+      file_details.make_symlink("log.kept-1", "db/log")
+    })
+
+    expect run_command(command).exit_code == 3
+    expect read_file_bytes("db/log.kept-1") == torn
+  })
+}
+
+test "recovery leaves alone a file that has a copy's name" with scenarios {
+  scenarios.run(main, autostart: false, () => {
+    write_file("db/log.kept-1", "create bag untouched\n")
+    expect run_script(
+      "create set s\na: begin\na: add s x\na: commit\nb: begin\nb: add s y\ncrash\n"
+    )
+      == CommandResult {
+        exit_code: 4,
+        stdout: "created set s\na: add s x -> yes\na: committed\nb: add s y -> yes\n",
+      }
+
+    expect run_command("show db")
+      == CommandResult { stdout: "set s: x\n", stderr: "recovery: aborted b\n  undo: remove s y\n" }
+    expect run_command("run other db/log.kept-1")
+      == CommandResult { stdout: "created bag untouched\n" }
   })
 }

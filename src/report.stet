@@ -130,8 +130,9 @@ fn undo_line(undo: Undo) -> Text { "  undo: {change_text(undo.collection, undo.i
 
 pub fn recovery_lines(recovery: Recovery) -> List<Text> {
   var lines = List<Text>()
-  if recovery.torn_size > 0 {
-    lines.push("recovery: dropped {torn_text(recovery.torn_size)}")
+  if recovery.dropped is some(dropped) {
+    lines.push("recovery: dropped {torn_text(dropped.size)}")
+    lines.push("recovery: kept the old log as {dropped.kept_as}")
   }
 
   for rollback in recovery.rollbacks {

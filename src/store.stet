@@ -1,10 +1,13 @@
-// A store on disk: a folder with one file, `log`. Records are added at its end, and a checkpoint
-// replaces it whole. One process uses a store at a time.
+// A store on disk: a folder with the file `log`, and any old logs that recovery has kept. Records
+// are added at the log's end, and a checkpoint replaces it whole. One process uses a store at a
+// time.
+import file_details
 import io
 import ./database { Database, Record, Rollback }
 import ./log_format { Contents }
 
 const log_name = "log"
+const kept_prefix = "log.kept-"
 
 // The log may grow by this much, or by the size of its checkpoint, before it's replaced.
 const min_growth_bytes = 1 << 20
@@ -19,7 +22,10 @@ pub unique type Store { home: Home, lock: io.Lock, log: LogFile }
 pub data InUse {}
 pub data Removed {}
 
-pub data Recovery { database: Database, rollbacks: List<Rollback> = [], torn_size: Size = 0 }
+// The unreadable end of a log, and the file in which the whole log was kept.
+pub data Dropped { size: Size, kept_as: Text }
+
+pub data Recovery { database: Database, rollbacks: List<Rollback> = [], dropped: Dropped? = none }
 
 // `folder` was opened at `path`. A Folder follows no links, so a log that is one is resolved here.
 fn Home.new(take folder: io.Folder, path: Path) -> Home {
@@ -27,6 +33,8 @@ fn Home.new(take folder: io.Folder, path: Path) -> Home {
 
   target = io.real_path("{path}/{log_name}")
   log_path = target.strip_prefix("{io.real_path(path)}/") else fail folder.error(log_name, :denied)
+  if log_path.starts_with(kept_prefix) { fail folder.error(log_name, :link) }
+
   is_unmoved =
     io.stat(path) is some(named) and folder.stat() is some(opened) and named.is_same_file(opened)
   if not is_unmoved { fail io.error(path, :changed) }
@@ -50,7 +58,7 @@ fn recover(contents: Contents) -> Recovery {
   var database = Database()
   for record in contents.records { database.apply(record) }
   rollbacks = database.recover()
-  Recovery { database, rollbacks, torn_size: contents.torn_size }
+  Recovery { database, rollbacks }
 }
 
 // Whatever follows the checkpoint is from a run that didn't end well. It may be torn, or read back
@@ -99,8 +107,12 @@ fn open_in(take home: Home) -> (Store, Recovery) {
     return (Store { home, lock, log }, Recovery { database: Database() })
   }
 
-  contents = log_format.decode(home.folder.read(home.log_path))
-  recovery = recover(contents)
+  old_log = home.folder.read(home.log_path)
+  contents = log_format.decode(old_log)
+  var recovery = recover(contents)
+  if contents.torn_size > 0 {
+    recovery.dropped = Dropped { size: contents.torn_size, kept_as: home.keep(old_log) }
+  }
 
   log = if needs_rewrite(contents, recovery) {
     home.write_checkpoint(recovery.database)
@@ -109,6 +121,18 @@ fn open_in(take home: Home) -> (Store, Recovery) {
   }
 
   (Store { home, lock, log }, recovery)
+}
+
+// Saves a copy of the log that's as private as the log is, and returns its name.
+fn Home.keep(self, log: [u8]) -> Text {
+  var number = 1
+  while @folder.exists("{kept_prefix}{number}") { number += 1 }
+  name = "{kept_prefix}{number}"
+
+  original =
+    file_details.metadata_in(@folder, @log_path) else fail @folder.error(@log_path, :missing)
+  @folder.save_new(name, log, mode: 0o400 + (original.mode & 0o266))
+  name
 }
 
 fn Home.write_checkpoint(self, database: Database) -> LogFile {
