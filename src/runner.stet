@@ -8,6 +8,9 @@ import ./script { ScriptError }
 import ./session { Session }
 import ./store { Store }
 
+// Output awaits a sync that its lines can share, but a short script can print gigabytes.
+const max_unprinted_bytes = 1 << 20
+
 pub type Ending = completed | forced_abort | crashed | mistake(line_number: Int, message: Text)
 
 pub fn run(folder: Path, take input: io.Reader) -> Ending {
@@ -19,6 +22,10 @@ pub fn run(folder: Path, take input: io.Reader) -> Ending {
 
   // After a failure the open file may have a torn end, or no longer be the log.
   claim before Store.append(_, _) { Store.append never failed and Store.checkpoint never failed }
+
+  // No transaction's line runs while a mebibyte is unprinted, even one that was held back or
+  // retried.
+  claim before Session.run(running, _, _) { running.output.size < max_unprinted_bytes }
 
   (opened, recovery) = store.open(folder)
   var disk = opened

@@ -24,3 +24,11 @@ test "bookings that collide again and again are printed as they go" {
       + for_each_client(100, "t#: commit\n")
   )
 }
+
+test "so are the held-back lines that a single commit sets off" {
+  expect_printed_in_pieces(
+    "create queue jobs\nw: begin\nw: add jobs first\n"
+      + for_each_client(320, "t#: begin\nt#: add jobs #\nt#: commit\n")
+      + "w: commit\n"
+  )
+}
