@@ -134,7 +134,7 @@ so 400 such bookings for 200 seats take about 4 s, and print five million lines.
 
 All collections are held in memory, and a run that changes anything rewrites the log when it ends. A
 million operations take about 1.5 s, and an unfinished change holds about 600 bytes. Lines that arrive
-together share one sync. An operation costs more with each open transaction on its item, so 20,000
+together share one sync for each mebibyte that they print. An operation costs more with each open transaction on its item, so 20,000
 that add the same one take about 4 s.
 
 Many waiters cost far more. All of a collection's waiters are judged again, against all whom they wait
@@ -209,6 +209,7 @@ and that no crash loses a reported commit or drop.
   record for each operation that changes something, and for each commit of such changes.
 - A run prints nothing on standard output until all the records so far have been appended to the log
   file that it has open, and synced.
+- No transaction's line runs while a mebibyte of output is waiting to be printed.
 - A run takes a checkpoint only when no records are waiting to be appended, and appends nothing after
   an append or a checkpoint has failed. A checkpoint only succeeds once it has saved a file durably,
   and then opened one to append to.

@@ -54,7 +54,7 @@ pub fn run(folder: Path, take input: io.Reader) -> Ending {
 fn feed(edit input: io.Reader, edit session: Session, edit disk: Store) -> Ending {
   var lines = streams.LineReader.new(system.no_limit)
   loop {
-    // All the lines that have arrived share one sync, and are answered before more are awaited.
+    // The lines that have arrived share syncs, and are answered before more are awaited.
     has_line = lines.next(() => {
       publish(edit session, edit disk)
       input.next()
@@ -82,7 +82,14 @@ fn execute(line_number: Int, line: [u8], edit session: Session, edit disk: Store
   match try script.parse(line) {
     :create(collection, kind) => session.create(collection, kind)
     :drop(collection) => session.drop_collection(collection)
-    :in_transaction(name, command) => session.submit(line_number, name, command)
+    :in_transaction(name, command) => {
+      publish_if_full(edit session, edit disk)
+      session.submit(line_number, name, command)
+      loop {
+        publish_if_full(edit session, edit disk)
+        if not session.advance() { break }
+      }
+    }
     :checkpoint => {
       publish(edit session, edit disk)
       checkpoint(session, edit disk)
@@ -91,6 +98,12 @@ fn execute(line_number: Int, line: [u8], edit session: Session, edit disk: Store
   }
 
   none
+}
+
+fn publish_if_full(edit session: Session, edit disk: Store) {
+  claim if succeeds { session.output.size < max_unprinted_bytes }
+
+  if session.output.size >= max_unprinted_bytes { publish(edit session, edit disk) }
 }
 
 fn publish(edit session: Session, edit disk: Store) {
@@ -103,7 +116,9 @@ fn publish(edit session: Session, edit disk: Store) {
 
   // They're appended once.
   claim Store.append.calls.size <= 1
-  claim if succeeds { session.engine.records.is_empty() }
+  claim if succeeds {
+    session.engine.records.is_empty() and session.output.is_empty()
+  }
 
   disk.append(session.take_records())
   io.write_stdout(session.take_output())

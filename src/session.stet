@@ -78,7 +78,8 @@ fn Session.held_back_user_of(edit self, collection: Str) -> Text? {
   @mentions.client_for(collection)
 }
 
-// Fails with a ScriptError, and does nothing, if the command makes no sense here.
+// Fails with a ScriptError, and does nothing, if the command makes no sense here. Otherwise the
+// caller has to `advance` as far as it goes, before the script's next line.
 pub fn Session.submit(edit self, line_number: Int, name: Str, take command: Command) {
   @admit(name, command)
   line = Line { number: line_number, command }
@@ -90,14 +91,25 @@ pub fn Session.submit(edit self, line_number: Int, name: Str, take command: Comm
   }
 
   @run(name, line)
-  loop {
-    while @ready.pop_front() is some(client) { @work_off_backlog(client) }
+}
 
-    // Victims go last. One that started over in the way of a transaction which could have ended
-    // might make that the next victim, and so on round, with nobody committing.
-    (victim, lines) = @retries.start_next() else return
-    @start_over(victim, lines)
+// Does the next piece of what a submitted line has set off, which runs one line at most. Returns
+// false if there's none left.
+pub fn Session.advance(edit self) -> Bool {
+  if @ready.pop_front() is some(name) {
+    if @next_held_back(name) is some(line) {
+      @run(name, line)
+      @ready.push_front(name)  // It goes as far as it can before the next client does.
+    }
+
+    return true
   }
+
+  // Victims go last. One that started over in the way of a transaction which could have ended
+  // might make that the next victim, and so on round, with nobody committing.
+  (victim, lines) = @retries.start_next() else return false
+  @start_over(victim, lines)
+  true
 }
 
 // Ends the script, which aborts whatever it left unfinished.
@@ -141,15 +153,14 @@ fn Session.is_stopped(self, name: Str) -> Bool {
   @engine.is_waiting(name) or @retries.is_held(name)
 }
 
-fn Session.work_off_backlog(edit self, name: Str) {
-  while not @is_stopped(name) {
-    edit backlog = @backlogs.get(name) else return
-    line = backlog.pop_front() else panic("an empty backlog was kept")
-    if backlog.is_empty() { @backlogs.swap_remove(name) }
-    @mentions.remove(name, line)
+fn Session.next_held_back(edit self, name: Str) -> Line? {
+  if @is_stopped(name) { return none }
 
-    @run(name, line)
-  }
+  edit backlog = @backlogs.get(name) else return none
+  line = backlog.pop_front() else panic("an empty backlog was kept")
+  if backlog.is_empty() { @backlogs.swap_remove(name) }
+  @mentions.remove(name, line)
+  line
 }
 
 fn Session.run(edit self, name: Str, line: Line) {

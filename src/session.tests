@@ -7,6 +7,8 @@ fn finished(text: Str) -> Session {
       some(:in_transaction(name, command)) => session.submit(index + 1, name, command)
       else => panic("not a line for a session")
     }
+
+    while session.advance() {}
   }
 
   session.finish()
@@ -643,4 +645,35 @@ test "a script that ends its transactions gets one outcome for each line" (
       .count(line => line.starts_with("{client.name}:") and not line.contains("would answer"))
     expect outcomes == lines.count(line => line.0 == client) + 1
   }
+}
+
+test "a booking that's retried finds the last seat taken" {
+  text = """
+    create set seats
+    t0: begin retries 9999
+    t0: size seats as n
+    t1: begin retries 9999
+    t1: size seats as n
+    t0: if n below 1 then add seats 0
+    t1: if n below 1 then add seats 1
+    t0: commit
+    t1: commit
+    """
+  expect transcript(text) == """
+    created set seats
+    t0: size seats -> 0
+    t1: size seats -> 0
+    t0: add seats 0 waits (it would answer yes)
+      for t1: size seats -> 0 (line 5), as the order decides what size is seen
+    t1: add seats 1 waits (it would answer yes)
+      for t0: size seats -> 0 (line 3), as the order decides what size is seen
+    t1: aborted to end a deadlock (t1 waits for t0 waits for t1)
+      will retry (1 of 9999) after t0
+    t0: add seats 0 -> yes
+    t0: committed
+    t1: retrying
+    t1: size seats -> 1
+    t1: if n below 1 then add seats 1 skipped
+    t1: committed
+    """
 }
