@@ -38,3 +38,28 @@ readers | expect_commits 0 "readers behind a writer that never ends"
   each 't@: begin;t@: add s @;t@: commit'
   once 'w: commit'
 } | expect_commits 100001 "adds behind a size"
+
+# Each line is a kind of collection, an operation, and another that has to wait for it. Others come
+# and go meanwhile, and the whole crowd holds its locks at once when it's let through.
+while IFS=, read -r kind held asked ending; do
+  {
+    once "create $kind c;w: begin;w: $held"
+    each "t@: begin;t@: $asked;t@: commit;u: begin;u: contains c other;u: commit"
+    once "w: $ending"
+  } | expect_commits 200001 "a $kind's $asked, behind $held"
+done <<'END'
+set,add c x,add c x,abort;w: begin;w: commit
+set,add c x,size c,commit
+bag,add c x,count c x,commit
+bag,add c x,remove c x,commit
+bag,size c,add c x,commit
+queue,add c x,first c,commit
+queue,add c x,take-first c,abort;w: begin;w: commit
+queue,add c y,add c x,commit
+END
+
+{
+  once 'create set s'
+  each 'w@: begin;w@: add s @;t@: begin;t@: contains s @;t@: commit'
+  each 'w@: commit'
+} | expect_commits 200000 "a reader behind each writer"
