@@ -229,6 +229,8 @@ and that no crash loses a reported commit or drop.
   still holds, the victim's is the newest, and no deadlock is left. It runs every schedule of three
   operations by two transactions on a few small collections, and 8,000 random schedules of four
   transactions, with up to five items and three collections of a kind.
+- src/eager.tests compares the engine's events, in order, with those of a slow one that judges every
+  waiter again after every move, in 10,000 random schedules of up to twelve transactions.
 - src/main.tests runs 1,200 random scripts through the whole program. It compares the printed answers,
   those of held-back lines included, and the reopened store with the model. Another 1,200 have names,
   conditions and retries. It runs each committed transaction's lines alone on the model, and checks

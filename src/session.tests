@@ -677,3 +677,146 @@ test "a booking that's retried finds the last seat taken" {
     t1: committed
     """
 }
+
+test "readers that one commit frees all run before any of them commits" {
+  text = """
+    create set s
+    w: begin
+    w: add s x
+    t0: begin
+    t0: contains s x
+    t0: commit
+    t1: begin
+    t1: contains s x
+    t1: commit
+    t2: begin
+    t2: contains s x
+    t2: commit
+    w: commit
+    """
+  expect transcript(text) == """
+    created set s
+    w: add s x -> yes
+    t0: contains s x waits (it would answer yes)
+      for w: add s x -> yes (line 3), as the order decides whether the item is found
+    t1: contains s x waits (it would answer yes)
+      for w: add s x -> yes (line 3), as the order decides whether the item is found
+    t2: contains s x waits (it would answer yes)
+      for w: add s x -> yes (line 3), as the order decides whether the item is found
+    w: committed
+    t0: contains s x -> yes
+    t1: contains s x -> yes
+    t2: contains s x -> yes
+    t0: committed
+    t1: committed
+    t2: committed
+    """
+}
+
+test "a writer in a line of readers waits for those before it, and those after it" {
+  text = """
+    create set s
+    w: begin
+    w: add s x
+    a: begin
+    a: contains s x
+    a: commit
+    b: begin
+    b: remove s x
+    c: begin
+    c: contains s x
+    c: commit
+    w: commit
+    b: commit
+    """
+  expect transcript(text) == """
+    created set s
+    w: add s x -> yes
+    a: contains s x waits (it would answer yes)
+      for w: add s x -> yes (line 3), as the order decides whether the item is found
+    b: remove s x waits (it would answer yes)
+      for w: add s x -> yes (line 3), as the order decides whether the item is found
+    c: contains s x waits (it would answer yes)
+      for w: add s x -> yes (line 3), as the order decides whether the item is found
+    w: committed
+    a: contains s x -> yes
+    b: remove s x waits (it would answer yes)
+      for a: contains s x -> yes (line 5), as the order decides whether the item is found
+    c: contains s x -> yes
+    b: remove s x waits (it would answer yes)
+      for c: contains s x -> yes (line 10), as the order decides whether the item is found
+    a: committed
+    c: committed
+    b: remove s x -> yes
+    b: committed
+    """
+}
+
+test "adds of different items all go ahead once a size has ended" {
+  text = """
+    create set s
+    w: begin
+    w: size s
+    t0: begin
+    t0: add s 0
+    t0: commit
+    t1: begin
+    t1: add s 1
+    t1: commit
+    t2: begin
+    t2: add s 2
+    t2: commit
+    w: commit
+    """
+  expect transcript(text) == """
+    created set s
+    w: size s -> 0
+    t0: add s 0 waits (it would answer yes)
+      for w: size s -> 0 (line 3), as the order decides what size is seen
+    t1: add s 1 waits (it would answer yes)
+      for w: size s -> 0 (line 3), as the order decides what size is seen
+    t2: add s 2 waits (it would answer yes)
+      for w: size s -> 0 (line 3), as the order decides what size is seen
+    w: committed
+    t0: add s 0 -> yes
+    t1: add s 1 -> yes
+    t2: add s 2 -> yes
+    t0: committed
+    t1: committed
+    t2: committed
+    """
+}
+
+test "a size waits for the last of its writers, and isn't explained again as each ends" {
+  text = """
+    create set s
+    t0: begin
+    t0: add s 0
+    t1: begin
+    t1: add s 1
+    t2: begin
+    t2: add s 2
+    r: begin
+    r: size s
+    r: commit
+    t0: commit
+    t1: abort
+    t2: commit
+    """
+  expect transcript(text) == """
+    created set s
+    t0: add s 0 -> yes
+    t1: add s 1 -> yes
+    t2: add s 2 -> yes
+    r: size s waits (it would answer 3)
+      for t0: add s 0 -> yes (line 3), as the order decides what size is seen
+      for t1: add s 1 -> yes (line 5), as the order decides what size is seen
+      for t2: add s 2 -> yes (line 7), as the order decides what size is seen
+    t0: committed
+    t1: aborted
+      undo: remove s 1
+    t2: committed
+    r: size s -> 2
+    r: committed
+    """
+}
