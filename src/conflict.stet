@@ -91,7 +91,9 @@ table other_item_clash(earlier: Mode, later: Mode) -> Clash? {
 
 // Returns false if `done` can make no difference to a waiting access, or to what it waits for.
 pub fn may_affect(done: Access, waiting: Access) -> Bool {
-  done.item == waiting.item
-    or waiting.mode is :saw_empty
-    or clash(done.mode, waiting.mode, is_same_item: false) is not none
+  done.item == waiting.item or may_affect_other_items(done.mode, waiting.mode)
+}
+
+pub fn may_affect_other_items(done: Mode, waiting: Mode) -> Bool {
+  waiting is :saw_empty or clash(done, waiting, is_same_item: false) is not none
 }

@@ -2,11 +2,12 @@
 // the unfinished ones, and keeps its lock until its transaction ends. The engine does no input or
 // output: its caller has to store the records that it makes before reporting its events.
 import ./collection { change_for }
-import ./conflict { Access, Clash, access_of, may_affect }
+import ./conflict { Access, Clash, access_of }
 import ./database { Database, Record, Undo }
 import ./deadlock { cycle_through }
 import ./locks { Blocker, Locks }
 import ./operation { Answer, Kind, Operation, supports }
+import ./waiters { Ticket, Waiters }
 
 // `line` only serves to name the request in explanations.
 pub data Request { line: Int, collection: Text, operation: Operation }
@@ -28,7 +29,7 @@ pub type Event =
   | committed(transaction: Text)
   | aborted(transaction: Text, cause: AbortCause, undone: List<Undo>)
 
-data Wait { request: Request, clashes_by_holder: Map<Text, Clash> }
+data Wait { request: Request, ticket: Ticket, access: Access, clashes_by_holder: Map<Text, Clash> }
 
 data Transaction {
   steps: List<Step> = [],
@@ -46,10 +47,11 @@ data Trial { answer: Answer, access: Access, blockers: List<Blocker> }
 pub type Engine {
   pub readonly database: Database,
   transactions: Map<Text, Transaction> = Map(),
-  locks: Map<Text, Locks> = Map(),  // by collection
-  waiters: Map<Text, Map<Text, Access>> = Map(),  // by collection, longest wait first
-  unsettled: Deque<Text> = Deque(),  // collections whose waiters have to be tried again
-  suspects: List<Suspect> = [],  // oldest first
+  locks: Map<Text, Locks> = Map(),      // by collection
+  waiters: Map<Text, Waiters> = Map(),  // by collection
+  last_ticket: Ticket = 0,
+  unsettled: Deque<Text> = Deque(),         // collections with waiters that are awake
+  suspects: List<Suspect> = [],             // oldest first
   pub readonly records: List<Record> = [],  // those that haven't been taken yet
   events: List<Event> = [],
   // The database as it was when records were last taken.
@@ -133,6 +135,7 @@ pub fn Engine.perform(edit self, name: Str, request: Request) {
     and supports(target.kind, request.operation.verb)
 
   @attempt(name, request)
+  @unsettle(request.collection)
   @settle()
 }
 
@@ -208,10 +211,7 @@ fn Engine.run(edit self, name: Str, take step: Step, access: Access) {
   }
 
   // Even with no lock released, a waiter may now get another answer, and so have other reasons.
-  if @waiters.get(collection) is some(waiters)
-      and waiters.any((_, waiting) => may_affect(access, waiting)) {
-    @unsettle(collection)
-  }
+  if edit @waiters.get(collection) is some(waiters) { waiters.wake(access) }
 
   edit transaction = @transactions[name]
   @locks.get_or_insert(collection, Locks()).acquire(name, access, transaction.steps.size)
@@ -221,10 +221,19 @@ fn Engine.run(edit self, name: Str, take step: Step, access: Access) {
 }
 
 fn Engine.wait(edit self, name: Str, take step: Step, trial: Trial) {
-  @waiters.get_or_insert(step.request.collection, Map())[name] = trial.access
+  ticket = @transactions[name].wait?.ticket else @last_ticket + 1
+  @last_ticket = max(@last_ticket, ticket)
+  @waiters.get_or_insert(step.request.collection, Waiters()).sleep(ticket, name, trial.access)
+
   reported = @transactions[name].wait.take()?.clashes_by_holder else Map()
   clashes_by_holder = Map.of(trial.blockers, blocker => (copy blocker.holder, blocker.clash))
-  @transactions[name].wait = Wait { request: step.request, clashes_by_holder }
+  @transactions[name].wait = Wait {
+    request: step.request,
+    ticket,
+    access: trial.access,
+    clashes_by_holder,
+  }
+
   unreported = trial.blockers.filter(blocker => reported.get(blocker.holder) != blocker.clash)
   if unreported.is_empty() { return }
 
@@ -244,7 +253,7 @@ fn Engine.explain(self, blocker: Blocker) -> Reason {
 fn Engine.stop_waiting(edit self, name: Str) {
   wait = @transactions[name].wait.take() else return
   edit waiters = @waiters[wait.request.collection]
-  waiters.retain((waiter, _) => waiter != name)
+  waiters.remove(wait.ticket, wait.access)
   if waiters.is_empty() { @waiters.swap_remove(wait.request.collection) }
 }
 
@@ -258,6 +267,12 @@ fn Engine.roll_back(edit self, name: Str, take cause: AbortCause) {
 
 fn Engine.release(edit self, name: Str) {
   transaction = @transactions.swap_remove(name) else panic("a transaction ended twice")
+  for step in transaction.steps {
+    edit waiters = @waiters.get(step.request.collection) else continue
+    kind = @database.collections[step.request.collection].kind
+    waiters.wake(access_of(kind, step.request.operation, step.answer))
+  }
+
   for collection in transaction.collections {
     @locks[collection].release(name)
     @unsettle(collection)
@@ -265,7 +280,7 @@ fn Engine.release(edit self, name: Str) {
 }
 
 fn Engine.unsettle(edit self, collection: Str) {
-  if @waiters.has(collection) and not @unsettled.has(collection) {
+  if @waiters.get(collection) is some(waiters) and waiters.is_any_awake() {
     @unsettled.push_back(collection)
   }
 }
@@ -293,12 +308,16 @@ fn Engine.cycle_closed_by(self, suspect: Suspect) -> List<Text>? {
   })
 }
 
+// Goes once down the line. Any who are woken after their turn are left for another round.
 fn Engine.retry_waiters(edit self, collection: Str) {
-  waiters = @waiters.get(collection) else return
-  for name in waiters.keys() {
-    wait = @transactions[name].wait else panic("a listed waiter isn't waiting")
-    @attempt(name, wait.request)
+  var turn: Ticket = 0
+  while @waiters.get(collection)?.next_awake(after: turn) is some((ticket, name)) {
+    turn = ticket
+    request = @transactions[name].wait?.request else panic("a listed waiter isn't waiting")
+    @attempt(name, request)
   }
+
+  @unsettle(collection)
 }
 
 fn Engine.waits_for(self, name: Str) -> List<Text> {
