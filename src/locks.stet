@@ -6,6 +6,7 @@ import ./collection { Collection }
 import ./conflict { Access, Clash, Mode, clash }
 import ./escrow { Share, added_by, gain_of, known_by, needs_copy }
 import ./stake { Lock, Stake, is_in_force, modes_of }
+import ./stakes { Stakes }
 
 // An unfinished operation that another has to wait for. `step` is its place in its transaction.
 pub data Blocker { holder: Text, step: Size, clash: Clash }
@@ -15,7 +16,7 @@ data Held { holder: Text, item: Text, lock: Lock }
 data Sample { item: Text, step: Size }
 
 pub type Locks {
-  stakes_by_item: Map<Text, List<Stake>> = Map(),
+  stakes_by_item: Map<Text, Stakes> = Map(),
   items_by_holder: Map<Text, List<Text>> = Map(),
   // For clashes between different items, the first two items that each holder locked in each mode.
   // Two are enough to find one that differs from any given item.
@@ -95,14 +96,12 @@ pub fn Locks.acquire(edit self, holder: Str, access: Access, step: Size) {
   @held =
     proof_only(@held + [Held { holder, item: access.item, lock: Lock { mode: access.mode, step } }])
 
-  edit stakes = @stakes_by_item.get_or_insert(access.item, [])
-  at = stakes.find_where(stake => stake.holder == holder) else stakes.size
-  if at == stakes.size {
-    stakes.push(Stake(holder))
+  edit stakes = @stakes_by_item.get_or_insert(access.item, Stakes())
+  if not stakes.by_holder.has(holder) {
     @items_by_holder.get_or_insert(holder, []).push(access.item)
   }
 
-  stakes[at].add(Lock { mode: access.mode, step })
+  stakes.add(holder, Lock { mode: access.mode, step })
 
   edit samples = @samples.get_or_insert(access.mode, Map()).get_or_insert(holder, [])
   if samples.size < 2 and samples.all(sample => sample.item != access.item) {
@@ -144,8 +143,8 @@ pub fn Locks.release(edit self, holder: Str) {
     }
 
     edit stakes = @stakes_by_item[item]
-    stakes.retain(stake => stake.holder != holder)
-    if stakes.is_empty() { @stakes_by_item.swap_remove(item) }
+    stakes.remove(holder)
+    if stakes.by_holder.is_empty() { @stakes_by_item.swap_remove(item) }
   }
 
   for _, edit holders in @samples { holders.swap_remove(holder) }
@@ -226,27 +225,34 @@ fn Locks.on_same_item(self, asker: Str, access: Access, target: Collection) -> L
 
   stakes = @stakes_by_item.get(access.item) else return []
 
-  share_before = stakes.first_where(stake => stake.holder == asker)?.share else Share {}
+  share_before = stakes.by_holder.get(asker)?.share else Share {}
   share = share_before.after(access.mode)
   copies = target.tally.count(access.item) + share.added - share_before.added
-  at_risk = stakes.sum(stake => stake.share.at_risk()) + share.at_risk() - share_before.at_risk()
+  at_risk = stakes.at_risk + share.at_risk() - share_before.at_risk()
   outlook = Outlook { copies, at_risk, is_asker_short: not share.is_covered(copies, at_risk) }
   prove share_before.added == @added(asker, access.item)
     and share_before.known == @known(asker, access.item)
-  prove stakes.sum(stake => stake.share.at_risk()) == @at_risk(access.item)
+  prove stakes.at_risk == @at_risk(access.item)
   prove outlook.is_asker_short == @would_be_short(asker, asker, access, target)
 
+  is_anyone_in_the_way = copies - at_risk < stakes.most_needed
+    or Mode.all.any(
+      mode => stakes.has_lock(mode)
+        and binding_clash(mode, access, outlook.is_asker_short, target) is not none
+    )
+  if not is_anyone_in_the_way { return [] }
+
   var blockers = List<Blocker>()
-  for at, stake in stakes {
+  for _, stake in stakes.by_holder {
     invariant every blocker in blockers {
       blocker.holder != asker
         and @is_real(blocker, access)
         and @conflicts_on_item(asker, blocker.holder, access, target)
     }
 
-    invariant every done in stakes[..at] {
-      if done.holder != asker and @conflicts_on_item(asker, done.holder, access, target) {
-        any blocker in blockers { blocker.holder == done.holder }
+    invariant every done, _ in stakes.by_holder {
+      if not _rest.has(done) and done != asker and @conflicts_on_item(asker, done, access, target) {
+        any blocker in blockers { blocker.holder == done }
       }
     }
 
@@ -275,21 +281,27 @@ fn blocker_in(stake: Stake, access: Access, outlook: Outlook, target: Collection
     return Blocker { holder: stake.holder, step: witness.step, clash: found }
   }
 
+  is_relied_on = outlook.is_asker_short and stake.share.at_risk() > 0
   for lock in reverse stake.locks {
-    found = clash(lock.mode, access.mode, is_same_item: true) else continue
-    must_wait = match found {
-      :size | :presence | :copies | :order | :front | :emptiness => true
-      :added_copy => outlook.is_asker_short and stake.share.at_risk() > 0
-      :seen_copy => false  // The holder is covered.
-      :seen_front => target.order.get(1) != access.item
-    }
-
-    if must_wait {
+    if binding_clash(lock.mode, access, is_relied_on, target) is some(found) {
       return Blocker { holder: stake.holder, step: lock.step, clash: found }
     }
   }
 
   none
+}
+
+// Returns how a covered holder's lock on the access's item clashes, unless a spare copy helps.
+fn binding_clash(held: Mode, access: Access, is_relied_on: Bool, target: Collection) -> Clash? {
+  found = try clash(held, access.mode, is_same_item: true)
+  is_binding = match found {
+    :size | :presence | :copies | :order | :front | :emptiness => true
+    :added_copy => is_relied_on
+    :seen_copy => false
+    :seen_front => target.order.get(1) != access.item
+  }
+
+  if is_binding { found } else { none }
 }
 
 fn Locks.on_other_items(self, asker: Str, access: Access) -> List<Blocker> {

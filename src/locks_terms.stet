@@ -32,8 +32,8 @@ proof fn history_after_release(all: [Held], gone: Text) {
 
 pub spec fn Locks.stakes(self, item: Text) -> [Stake] { stakes_in(@stakes_by_item, item) }
 
-spec fn stakes_in(stakes_by_item: Map<Text, List<Stake>>, item: Text) -> [Stake] {
-  if stakes_by_item.get(item) is some(stakes) { stakes } else { [] }
+spec fn stakes_in(stakes_by_item: Map<Text, Stakes>, item: Text) -> [Stake] {
+  if stakes_by_item.get(item) is some(stakes) { stakes.by_holder.values() } else { [] }
 }
 
 spec fn Locks.samples_of(self, holder: Text, mode: Mode) -> [Sample] {
