@@ -21,6 +21,8 @@ pub type Locks {
   // For clashes between different items, the first two items that each holder locked in each mode.
   // Two are enough to find one that differs from any given item.
   samples: Map<Mode, Map<Text, List<Sample>>> = Map(),
+  // For a mode whose locks have all been on one item since it last had none, that item.
+  sole_items: Map<Mode, Text> = Map(),
   held: ProofOnly<List<Held>> = proof_only([]),  // every lock, which the fields above sum up
 }
   // Each holder of locks on an item has one stake in it, which is made of just those locks.
@@ -56,6 +58,11 @@ pub type Locks {
         samples = @samples_of(holder, lock.mode)
         samples.size >= 2 or (samples.size == 1 and samples[0].item == item)
       }
+    }
+  }
+  claim every mode, item in @sole_items {
+    every holder: Text {
+      every sample in @samples_of(holder, mode) { sample.item == item }
     }
   }
 
@@ -103,7 +110,14 @@ pub fn Locks.acquire(edit self, holder: Str, access: Access, step: Size) {
 
   stakes.add(holder, Lock { mode: access.mode, step })
 
-  edit samples = @samples.get_or_insert(access.mode, Map()).get_or_insert(holder, [])
+  edit holders = @samples.get_or_insert(access.mode, Map())
+  if holders.is_empty() {
+    @sole_items[access.mode] = access.item
+  } else if @sole_items.get(access.mode) is some(sole) and sole != access.item {
+    @sole_items.swap_remove(access.mode)
+  }
+
+  edit samples = holders.get_or_insert(holder, [])
   if samples.size < 2 and samples.all(sample => sample.item != access.item) {
     samples.push(Sample { item: access.item, step })
   }
@@ -337,6 +351,7 @@ fn Locks.on_other_items(self, asker: Str, access: Access) -> List<Blocker> {
     }
 
     found = clash(mode, access.mode, is_same_item: false) else continue
+    if @sole_items.get(mode) == access.item { continue }
     blockers.append(sampled_blockers(holders, asker, access.item, found))
   }
 
