@@ -63,3 +63,10 @@ END
   each 'w@: begin;w@: add s @;t@: begin;t@: contains s @;t@: commit'
   each 'w@: commit'
 } | expect_commits 200000 "a reader behind each writer"
+
+{
+  once 'create set s'
+  each 't@: begin;t@: add s @'
+  once 'r: begin;r: size s;r: commit'
+  each 't@: commit'
+} | expect_commits 100001 "a size behind adds"
