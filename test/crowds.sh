@@ -39,8 +39,8 @@ readers | expect_commits 0 "readers behind a writer that never ends"
   once 'w: commit'
 } | expect_commits 100001 "adds behind a size"
 
-# Each line is a kind of collection, an operation, and another that has to wait for it. Others come
-# and go meanwhile, and the whole crowd holds its locks at once when it's let through.
+# Each line is a kind of collection, an operation, another that waits for it, and an ending. Others
+# come and go meanwhile, and the whole crowd holds its locks at once when it's let through.
 while IFS=, read -r kind held asked ending; do
   {
     once "create $kind c;w: begin;w: $held"
@@ -70,3 +70,33 @@ END
   once 'r: begin;r: size s;r: commit'
   each 't@: commit'
 } | expect_commits 100001 "a size behind adds"
+
+# Each line is a kind of collection, the item that it has 100,000 adds of, the crowd's operation,
+# one that has to wait for them all, and how they end.
+while IFS=, read -r kind item held asked ending; do
+  {
+    once "create $kind c;w: begin"
+    each "w: add c $item"
+    once 'w: add c last;w: commit'
+    each "t@: begin;t@: $held"
+    once "r: begin;r: $asked;r: commit"
+    each "t@: $ending"
+  } | expect_commits 100002 "a $kind's $asked, behind a crowd's $held"
+done <<'END'
+set,@,remove c @,size c,abort;u: begin;u: commit
+set,x,contains c x,remove c x,commit
+set,x,size c,add c y,commit
+bag,y,add c x,count c x,commit
+bag,y,add c x,remove c x,abort;u: begin;u: commit
+bag,x,remove c x,contains c x,commit
+queue,y,add c x,add c y,commit
+queue,x,take-first c,first c,commit
+END
+
+{
+  once 'create set s;create set other;r: begin;r: add other x;u: begin;u: size other;u: commit'
+  once 'w: begin;w: add s x;r: size s;r: commit'
+  each 't@: begin;t@: add s @'
+  each 't@: commit'
+  once 'w: commit'
+} | expect_commits 100003 "adds that overtake a size, which is itself waited for"
