@@ -5,9 +5,9 @@ import ./collection { change_for }
 import ./conflict { Access, Clash, access_of }
 import ./database { Database, Record, Undo }
 import ./deadlock { cycle_through }
-import ./locks { Blocker, Locks }
+import ./locks { Blocker, Locks, Outlook }
 import ./operation { Answer, Kind, Operation, supports }
-import ./waiters { Ticket, Waiters }
+import ./waiters { Ticket, Waiters, Woken }
 
 // `line` only serves to name the request in explanations.
 pub data Request { line: Int, collection: Text, operation: Operation }
@@ -29,7 +29,17 @@ pub type Event =
   | committed(transaction: Text)
   | aborted(transaction: Text, cause: AbortCause, undone: List<Undo>)
 
-data Wait { request: Request, ticket: Ticket, access: Access, clashes_by_holder: Map<Text, Clash> }
+// The access, the outlook and the clashes are as they were when it was last judged.
+data Wait {
+  request: Request,
+  ticket: Ticket,
+  access: Access,
+  outlook: Outlook,
+  clashes_by_holder: Map<Text, Clash>,
+}
+
+// A wait for the front of a queue has no other reasons.
+fn Wait.is_for_front(self) -> Bool { @clashes_by_holder.value_at(0) is :front }
 
 data Transaction {
   steps: List<Step> = [],
@@ -39,10 +49,15 @@ data Transaction {
 }
 
 // A waiter that may have closed a cycle, by beginning to wait for these holders.
-data Suspect { name: Text, holders: Set<Text> }
+data Suspect { name: Text, holders: List<Text> }
 
 // What a request would come to if it ran now.
-data Trial { answer: Answer, access: Access, blockers: List<Blocker> }
+data Trial {
+  answer: Answer,
+  access: Access,
+  blockers: List<Blocker>,
+  among: List<Text>? = none,  // the holders that were judged, if not all were
+}
 
 pub type Engine {
   pub readonly database: Database,
@@ -183,6 +198,30 @@ fn Engine.trial(self, name: Str, request: Request) -> Trial {
   Trial { answer, access, blockers }
 }
 
+// Judges a waiter against only those who have moved since it was woken. Returns none unless it has
+// to go on waiting for the rest, just as it did.
+fn Engine.retrial(self, woken: Woken, wait: Wait) -> Trial? {
+  request = wait.request
+  movers = @waiters[request.collection].movers_since(woken)
+  if movers.size >= wait.clashes_by_holder.size { return none }
+
+  target = @database.collections[request.collection]
+  locks = @locks[request.collection]
+  answer = target.answer(request.operation)
+  access = access_of(target.kind, request.operation, answer)
+  if access != wait.access or locks.outlook(woken.name, access, target) != wait.outlook {
+    return none
+  }
+
+  var among = movers.sorted()
+  among.dedup()
+  blockers = among.filter_map(mover => locks.blocker(woken.name, mover, access, target))
+
+  // A blocker at the front of a queue hides any other.
+  if blockers.any(blocker => blocker.clash is :front or wait.is_for_front()) { return none }
+  Trial { answer, access, blockers, among }
+}
+
 fn Engine.attempt(edit self, name: Str, request: Request) {
   trial = @trial(name, request)
   step = Step { request, answer: trial.answer }
@@ -211,7 +250,7 @@ fn Engine.run(edit self, name: Str, take step: Step, access: Access) {
   }
 
   // Even with no lock released, a waiter may now get another answer, and so have other reasons.
-  if edit @waiters.get(collection) is some(waiters) { waiters.wake(access) }
+  if edit @waiters.get(collection) is some(waiters) { waiters.wake(name, access) }
 
   edit transaction = @transactions[name]
   @locks.get_or_insert(collection, Locks()).acquire(name, access, transaction.steps.size)
@@ -221,27 +260,44 @@ fn Engine.run(edit self, name: Str, take step: Step, access: Access) {
 }
 
 fn Engine.wait(edit self, name: Str, take step: Step, trial: Trial) {
-  ticket = @transactions[name].wait?.ticket else @last_ticket + 1
-  @last_ticket = max(@last_ticket, ticket)
-  @waiters.get_or_insert(step.request.collection, Waiters()).sleep(ticket, name, trial.access)
+  var ticket = @last_ticket + 1, clashes_by_holder = Map<Text, Clash>()
+  match take @transactions[name].wait.take() {
+    some(earlier) => {
+      ticket = earlier.ticket
+      clashes_by_holder = take earlier.clashes_by_holder
+    }
+    none => @last_ticket = ticket
+  }
 
-  reported = @transactions[name].wait.take()?.clashes_by_holder else Map()
-  clashes_by_holder = Map.of(trial.blockers, blocker => (copy blocker.holder, blocker.clash))
+  unreported =
+    trial.blockers.filter(blocker => clashes_by_holder.get(blocker.holder) != blocker.clash)
+  if not unreported.is_empty() {
+    @events.push(:waiting(name, step, unreported.map(blocker => @explain(blocker))))
+    for blocker in unreported { @transactions[blocker.holder].was_awaited = true }
+    if @transactions[name].was_awaited {
+      var holders = unreported.map(blocker => copy blocker.holder)
+      holders.retain(holder => not clashes_by_holder.has(holder))
+      @suspects.push(Suspect { name, holders })
+    }
+  }
+
+  match trial.among {
+    some(judged) => for holder in judged { clashes_by_holder.swap_remove(holder) }
+    none => clashes_by_holder = Map()
+  }
+
+  clashes_by_holder.reserve(trial.blockers.size)
+  for blocker in trial.blockers { clashes_by_holder[blocker.holder] = blocker.clash }
+
+  collection = step.request.collection
+  outlook = @locks[collection].outlook(name, trial.access, @database.collections[collection])
+  @waiters.get_or_insert(collection, Waiters()).sleep(ticket, name, trial.access)
   @transactions[name].wait = Wait {
     request: step.request,
     ticket,
     access: trial.access,
+    outlook,
     clashes_by_holder,
-  }
-
-  unreported = trial.blockers.filter(blocker => reported.get(blocker.holder) != blocker.clash)
-  if unreported.is_empty() { return }
-
-  @events.push(:waiting(name, step, unreported.map(blocker => @explain(blocker))))
-  for blocker in unreported { @transactions[blocker.holder].was_awaited = true }
-  if @transactions[name].was_awaited {
-    holders = Set.of(clashes_by_holder.keys().filter(holder => not reported.has(holder)))
-    @suspects.push(Suspect { name, holders })
   }
 }
 
@@ -270,7 +326,7 @@ fn Engine.release(edit self, name: Str) {
   for step in transaction.steps {
     edit waiters = @waiters.get(step.request.collection) else continue
     kind = @database.collections[step.request.collection].kind
-    waiters.wake(access_of(kind, step.request.operation, step.answer))
+    waiters.wake(name, access_of(kind, step.request.operation, step.answer))
   }
 
   for collection in transaction.collections {
@@ -298,30 +354,41 @@ fn Engine.settle(edit self) {
 }
 
 fn Engine.cycle_closed_by(self, suspect: Suspect) -> List<Text>? {
-  cycle_through(suspect.name, name => {
-    holders = @waits_for(name)
-    if name == suspect.name {
-      holders.filter(holder => suspect.holders.has(holder))
-    } else {
-      holders
-    }
-  })
+  cycle_through(suspect.name, name => @waits_for(name, suspect))
 }
 
 // Goes once down the line. Any who are woken after their turn are left for another round.
 fn Engine.retry_waiters(edit self, collection: Str) {
   var turn: Ticket = 0
-  while @waiters.get(collection)?.next_awake(after: turn) is some((ticket, name)) {
+  while @waiters.get(collection)?.next_awake(after: turn) is some((ticket, woken)) {
     turn = ticket
-    request = @transactions[name].wait?.request else panic("a listed waiter isn't waiting")
-    @attempt(name, request)
+    wait = @transactions[woken.name].wait else panic("a listed waiter isn't waiting")
+    request = copy wait.request
+    match @retrial(woken, wait) {
+      some(trial) => @wait(woken.name, Step { request, answer: trial.answer }, trial)
+      none => @attempt(woken.name, request)
+    }
   }
 
   @unsettle(collection)
 }
 
-fn Engine.waits_for(self, name: Str) -> List<Text> {
+// Of the suspect's holders, only the new ones count. They come in the order in which a trial lists
+// them, which decides between cycles of one length.
+fn Engine.waits_for(self, name: Str, suspect: Suspect) -> List<Text> {
   transaction = @transactions.get(name) else return []
   wait = transaction.wait else return []
-  wait.clashes_by_holder.keys()
+  var holders = if name == suspect.name {
+    suspect.holders.filter(holder => wait.clashes_by_holder.has(holder))
+  } else {
+    wait.clashes_by_holder.keys()
+  }
+
+  if wait.is_for_front() {
+    holders.sort_by(holder => @locks[wait.request.collection].place_at_front(holder))
+  } else {
+    holders.sort()
+  }
+
+  holders
 }

@@ -207,6 +207,39 @@ pub fn Locks.blockers(self, asker: Str, access: Access, target: Collection) -> L
   one_for_each_holder(@on_same_item(asker, access, target) + on_other_items)
 }
 
+// Judges one holder as `blockers` does, whether or not others are at the front of a queue.
+pub fn Locks.blocker(
+  self,
+  asker: Str,
+  holder: Str,
+  access: Access,
+  target: Collection,
+) -> Blocker? {
+  claim (result is not none) == @must_wait(asker, holder, access, target)
+  claim if result is some(blocker) { blocker.holder == holder and @is_real(blocker, access) }
+
+  if holder == asker { return none }
+
+  var elsewhere: Blocker? = none
+  for mode, holders in @samples {
+    found = clash(mode, access.mode, is_same_item: false) else continue
+    other = holders.get(holder)?.first_where(sample => sample.item != access.item) else continue
+    if elsewhere is none or found is :front {
+      elsewhere = Blocker { holder, step: other.step, clash: found }
+    }
+  }
+
+  if elsewhere?.clash == :front { return elsewhere }
+
+  stake = @stakes_by_item.get(access.item)?.by_holder.get(holder) else return elsewhere
+  blocker_in(stake, access, @outlook(asker, access, target)) else elsewhere
+}
+
+// Where a holder that has taken from the queue comes, among the blockers of a wait for its front.
+pub fn Locks.place_at_front(self, holder: Str) -> Int {
+  @samples[:took].position(holder) else panic("a holder at the front has taken nothing")
+}
+
 fn one_for_each_holder(take blockers: List<Blocker>) -> List<Blocker> {
   claim every kept in result {
     any blocker in old blockers { blocker == kept }
@@ -221,8 +254,32 @@ fn one_for_each_holder(take blockers: List<Blocker>) -> List<Blocker> {
   blockers
 }
 
-// The copies of an item and the shares in them, as an access would leave them.
-data Outlook { copies: Int, at_risk: Int, is_asker_short: Bool }
+// All that decides whether an access waits for a holder, apart from that holder's own locks.
+pub data Outlook {
+  // The copies that would be left whoever aborts, or none if that's enough for every holder.
+  scarce_copies: Int?,
+  is_asker_short: Bool,
+  is_next_the_same: Bool,  // in a queue
+}
+
+pub fn Locks.outlook(self, asker: Str, access: Access, target: Collection) -> Outlook {
+  match @stakes_by_item.get(access.item) {
+    some(stakes) => outlook_in(stakes, asker, access, target)
+    none => outlook_in(Stakes(), asker, access, target)
+  }
+}
+
+fn outlook_in(stakes: Stakes, asker: Str, access: Access, target: Collection) -> Outlook {
+  share_before = stakes.by_holder.get(asker)?.share else Share {}
+  share = share_before.after(access.mode)
+  copies = target.tally.count(access.item) + share.added - share_before.added
+  at_risk = stakes.at_risk + share.at_risk() - share_before.at_risk()
+  Outlook {
+    scarce_copies: if copies - at_risk < stakes.most_needed { copies - at_risk } else { none },
+    is_asker_short: not share.is_covered(copies, at_risk),
+    is_next_the_same: target.order.get(1) == access.item,
+  }
+}
 
 fn Locks.on_same_item(self, asker: Str, access: Access, target: Collection) -> List<Blocker> {
   claim every blocker in result {
@@ -239,20 +296,13 @@ fn Locks.on_same_item(self, asker: Str, access: Access, target: Collection) -> L
 
   stakes = @stakes_by_item.get(access.item) else return []
 
-  share_before = stakes.by_holder.get(asker)?.share else Share {}
-  share = share_before.after(access.mode)
-  copies = target.tally.count(access.item) + share.added - share_before.added
-  at_risk = stakes.at_risk + share.at_risk() - share_before.at_risk()
-  outlook = Outlook { copies, at_risk, is_asker_short: not share.is_covered(copies, at_risk) }
-  prove share_before.added == @added(asker, access.item)
-    and share_before.known == @known(asker, access.item)
-  prove stakes.at_risk == @at_risk(access.item)
+  outlook = outlook_in(stakes, asker, access, target)
   prove outlook.is_asker_short == @would_be_short(asker, asker, access, target)
 
-  is_anyone_in_the_way = copies - at_risk < stakes.most_needed
+  is_anyone_in_the_way = outlook.scarce_copies is not none
     or Mode.all.any(
       mode => stakes.has_lock(mode)
-        and binding_clash(mode, access, outlook.is_asker_short, target) is not none
+        and binding_clash(mode, access.mode, outlook, has_added: true) is not none
     )
   if not is_anyone_in_the_way { return [] }
 
@@ -272,32 +322,32 @@ fn Locks.on_same_item(self, asker: Str, access: Access, target: Collection) -> L
 
     if stake.holder == asker { continue }
     prove stake.history == @history(stake.holder, access.item)
-    prove stake.share.is_covered(copies, at_risk)
-      == not @would_be_short(stake.holder, asker, access, target)
-    if blocker_in(stake, access, outlook, target) is some(blocker) { blockers.push(blocker) }
+    prove is_short(stake.share, outlook) == @would_be_short(stake.holder, asker, access, target)
+    if blocker_in(stake, access, outlook) is some(blocker) { blockers.push(blocker) }
   }
 
   blockers
 }
 
-fn blocker_in(stake: Stake, access: Access, outlook: Outlook, target: Collection) -> Blocker? {
+fn blocker_in(stake: Stake, access: Access, outlook: Outlook) -> Blocker? {
   claim (result is not none)
-    == ((stake.share.known > 0 and not stake.share.is_covered(outlook.copies, outlook.at_risk))
-      or has_binding_lock(stake.history, access, target, outlook.is_asker_short))
+    == ((stake.share.known > 0 and is_short(stake.share, outlook))
+      or has_binding_lock(
+        stake.history, access.mode, outlook.is_asker_short, outlook.is_next_the_same,
+      ))
   claim if result is some(blocker) {
     blocker.holder == stake.holder and is_among(blocker, stake.history, access.mode, true)
   }
 
-  if stake.witness is some(witness)
-      and not stake.share.is_covered(outlook.copies, outlook.at_risk) {
+  if stake.witness is some(witness) and is_short(stake.share, outlook) {
     found = clash(witness.mode, access.mode, is_same_item: true)
       else panic("only a removal can leave another transaction short")
     return Blocker { holder: stake.holder, step: witness.step, clash: found }
   }
 
-  is_relied_on = outlook.is_asker_short and stake.share.at_risk() > 0
   for lock in reverse stake.locks {
-    if binding_clash(lock.mode, access, is_relied_on, target) is some(found) {
+    if binding_clash(lock.mode, access.mode, outlook, has_added: stake.share.added > 0)
+        is some(found) {
       return Blocker { holder: stake.holder, step: lock.step, clash: found }
     }
   }
@@ -305,14 +355,18 @@ fn blocker_in(stake: Stake, access: Access, outlook: Outlook, target: Collection
   none
 }
 
+fn is_short(share: Share, outlook: Outlook) -> Bool {
+  outlook.scarce_copies is some(copies) and copies + share.at_risk() < share.known
+}
+
 // Returns how a covered holder's lock on the access's item clashes, unless a spare copy helps.
-fn binding_clash(held: Mode, access: Access, is_relied_on: Bool, target: Collection) -> Clash? {
-  found = try clash(held, access.mode, is_same_item: true)
+fn binding_clash(held: Mode, asked: Mode, outlook: Outlook, has_added: Bool) -> Clash? {
+  found = try clash(held, asked, is_same_item: true)
   is_binding = match found {
     :size | :presence | :copies | :order | :front | :emptiness => true
-    :added_copy => is_relied_on
+    :added_copy => outlook.is_asker_short and has_added
     :seen_copy => false
-    :seen_front => target.order.get(1) != access.item
+    :seen_front => not outlook.is_next_the_same
   }
 
   if is_binding { found } else { none }

@@ -105,22 +105,28 @@ pub spec fn Locks.conflicts_on_item(
   target: Collection,
 ) -> Bool {
   is_asker_short = @would_be_short(asker, asker, access, target)
+  is_next_the_same = target.order.items().get(1) == access.item
   (@known(holder, access.item) > 0 and @would_be_short(holder, asker, access, target))
-    or has_binding_lock(@history(holder, access.item), access, target, is_asker_short)
+    or has_binding_lock(
+      @history(holder, access.item),
+      access.mode,
+      is_asker_short,
+      is_next_the_same,
+    )
 }
 
-// True if one of a holder's locks on the access's item clashes with it, and no spare copy helps.
+// True if one of a holder's locks on an item clashes with the access, and no spare copy helps.
 pub spec fn has_binding_lock(
   history: [Lock],
-  access: Access,
-  target: Collection,
+  asked: Mode,
   is_asker_short: Bool,
+  is_next_the_same: Bool,
 ) -> Bool {
   any mode: Mode {
-    is_in_force(history, mode) and match clash(mode, access.mode, true) {
+    is_in_force(history, mode) and match clash(mode, asked, true) {
       none | some(:seen_copy) => false
       some(:added_copy) => is_asker_short and added_by(modes_of(history)) > 0
-      some(:seen_front) => target.order.items().get(1) != access.item
+      some(:seen_front) => not is_next_the_same
       some(_) => true
     }
   }

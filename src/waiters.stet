@@ -6,9 +6,13 @@ import ./conflict { Access, Mode, may_affect, may_affect_other_items }
 // A waiter's place in line. One that began to wait later has a higher ticket.
 pub type Ticket = Int
 
+// `since` is the position, among the movers, of the one that woke it.
+pub data Woken { name: Text, since: Int }
+
 pub type Waiters {
   asleep: Map<Mode, Map<Text, Map<Ticket, Text>>> = Map(),  // by their accesses' modes and items
-  awake: SortedMap<Ticket, Text> = SortedMap(),
+  awake: SortedMap<Ticket, Woken> = SortedMap(),
+  movers: List<Text> = [],  // those who have taken or released locks since all were last asleep
 }
 
 pub fn Waiters.new() -> Waiters { Waiters {} }
@@ -19,10 +23,12 @@ pub fn Waiters.is_empty(self) -> Bool {
 
 pub fn Waiters.is_any_awake(self) -> Bool { not @awake.is_empty() }
 
-pub fn Waiters.next_awake(self, after: Ticket) -> (Ticket, Text)? {
+pub fn Waiters.next_awake(self, after: Ticket) -> (Ticket, Woken)? {
   for entry in @awake.iter().greater_than(after) { return (entry.key, entry.value) }
   none
 }
+
+pub fn Waiters.movers_since(self, woken: Woken) -> [Text] { @movers[woken.since..] }
 
 pub fn Waiters.sleep(edit self, ticket: Ticket, name: Str, access: Access) {
   _ = @awake.remove(ticket)
@@ -38,21 +44,24 @@ pub fn Waiters.remove(edit self, ticket: Ticket, access: Access) {
   if by_item[access.item].is_empty() { by_item.swap_remove(access.item) }
 }
 
-// Wakes those who may be affected by an access that was made, or whose transaction has ended.
-pub fn Waiters.wake(edit self, done: Access) {
+// Wakes those who may be affected by the mover's taking or releasing a lock for this access.
+pub fn Waiters.wake(edit self, mover: Str, done: Access) {
   claim every mode, by_item in @asleep {
     every item, _ in by_item { not may_affect(done, Access { mode, item }) }
   }
 
+  if @awake.is_empty() { @movers.clear() }
+  if @movers.last() != mover { @movers.push(mover) }
+  since = @movers.size - 1
   for mode, edit by_item in @asleep {
     if may_affect_other_items(done.mode, mode) {
-      for _, group in replace(edit by_item, Map()) { add_all(edit @awake, group) }
+      for _, group in replace(edit by_item, Map()) { add_all(edit @awake, group, since) }
     } else if by_item.swap_remove(done.item) is some(group) {
-      add_all(edit @awake, group)
+      add_all(edit @awake, group, since)
     }
   }
 }
 
-fn add_all(edit awake: SortedMap<Ticket, Text>, group: Map<Ticket, Text>) {
-  for ticket, name in group { _ = awake.put(ticket, name) }
+fn add_all(edit awake: SortedMap<Ticket, Woken>, group: Map<Ticket, Text>, since: Int) {
+  for ticket, name in group { _ = awake.put(ticket, Woken { name, since }) }
 }
