@@ -6,7 +6,7 @@ import ./escrow {
   Outcome, covered_whatever_happens, finds_copies, gain_of, known_is_exact, needs_copy, Share,
 }
 import ./laws { perform }
-import ./locks { Locks, risk_in, risk_without }
+import ./locks { Locks, risk_in, risk_without, stakes_are_histories }
 import ./operation { Operation, supports }
 import ./stake { Lock, is_in_force, modes_of }
 
@@ -37,6 +37,7 @@ pub proof fn copies_are_found(
   )
 
   others = table.stakes(item).filter(stake => stake.holder != holder)
+  stakes_are_histories(table, item)
   risk_without(table.stakes(item), holder, table.added(holder, item))
 
   // The table's shares and sums are the ones that escrow.stet's argument asks for.
@@ -91,6 +92,7 @@ pub fn running_keeps_it_safe(
   }
 
   prove if item == access.item { not table.would_be_short(asker, asker, access, start) } by {
+    stakes_are_histories(table, item)
     risk_without(table.stakes(item), asker, table.added(asker, item))
     if needs_copy(access.mode) and table.would_be_short(asker, asker, access, start) {
       prove every stake in table.stakes(item) { stake.holder == asker or stake.share.added <= 0 }
@@ -163,6 +165,24 @@ pub fn skipped_waiter_is_unaffected(
       and granted.must_wait(waiter, holder, asked, changed)
         == table.must_wait(waiter, holder, asked, start)
   )
+}
+
+// Whether a waiter has to wait for a holder only changes with that holder's locks or the outlook.
+pub proof fn unmoved_holder_is_unaffected(
+  before: Locks,
+  start: Collection,
+  after: Locks,
+  changed: Collection,
+  waiter: Text,
+  access: Access,
+  holder: Text,
+) {
+  require every item: Text { before.history(holder, item) == after.history(holder, item) }
+
+  claim if before.outlook(waiter, access, start) == after.outlook(waiter, access, changed) {
+    before.must_wait(waiter, holder, access, start)
+      == after.must_wait(waiter, holder, access, changed)
+  }
 }
 
 // No summary hides a lock that clashes outright. So a take has to wait for anyone else's take of

@@ -26,21 +26,17 @@ pub type Locks {
   held: ProofOnly<List<Held>> = proof_only([]),  // every lock, which the fields above sum up
 }
   // Each holder of locks on an item has one stake in it, which is made of just those locks.
-  claim every item: Text { have_one_each(@stakes(item)) }
-  claim every item: Text {
-    every stake in @stakes(item) { stake.history == @history(stake.holder, item) }
-  }
   claim every holder: Text {
     every item: Text {
-      if not @history(holder, item).is_empty() {
-        any stake in @stakes(item) { stake.holder == holder }
-      }
+      staked_in(@stakes_by_item, holder, item) == @history(holder, item)
     }
   }
   // Each stake can be found from its holder.
-  claim every item: Text {
-    every stake in @stakes(item) {
-      @items_by_holder.get(stake.holder) is some(items) and items.has(item)
+  claim every holder: Text {
+    every item: Text {
+      if has_stake(@stakes_by_item, holder, item) {
+        @items_by_holder.get(holder) is some(items) and items.has(item)
+      }
     }
   }
   // Samples are of real locks, and an item is only left out if two others are in.
@@ -135,25 +131,24 @@ pub fn Locks.release(edit self, holder: Str) {
     @at_risk(item) == (old self).at_risk(item) - max((old self).added(holder, item), 0)
   }
 
-  prove every item: Text {
-    risk_in(@stakes(item).filter(stake => stake.holder != holder))
-      == @at_risk(item) - max(@added(holder, item), 0)
-  } by {
-    risk_without(@stakes(item), holder, @added(holder, item))
-  }
-
   items = @items_by_holder.swap_remove(holder) else return
   proof history_after_release(@held, holder)
   @held = proof_only(@held.filter(held => held.holder != holder))
   for at, item in items {
     invariant every other: Text {
-      before = stakes_in(old @stakes_by_item, other)
-      stakes_in(@stakes_by_item, other)
-        == if items[..at].has(other) {
-          before.filter(stake => stake.holder != holder)
-        } else {
-          before
-        }
+      every name: Text {
+        is_gone = name == holder and items[..at].has(other)
+        has_stake(@stakes_by_item, name, other)
+            == (not is_gone and has_stake(old @stakes_by_item, name, other))
+          and staked_in(@stakes_by_item, name, other)
+            == if is_gone { [] } else { staked_in(old @stakes_by_item, name, other) }
+      }
+    }
+
+    invariant every other: Text {
+      risk_in(stakes_in(@stakes_by_item, other))
+        == (old self).at_risk(other)
+          - if items[..at].has(other) { max((old self).added(holder, other), 0) } else { 0 }
     }
 
     edit stakes = @stakes_by_item[item]
@@ -220,8 +215,34 @@ pub fn Locks.blocker(
 
   if holder == asker { return none }
 
+  elsewhere = @blocker_elsewhere(holder, access)
+  if elsewhere?.clash == :front { return elsewhere }
+
+  stakes = @stakes_by_item.get(access.item) else return elsewhere
+  stake = stakes.by_holder.get(holder) else return elsewhere
+  blocker_in(stake, access, @outlook(asker, access, target)) else elsewhere
+}
+
+fn Locks.blocker_elsewhere(self, holder: Str, access: Access) -> Blocker? {
+  claim (result is not none) == @conflicts_elsewhere(holder, access)
+  claim if result is some(blocker) { blocker.holder == holder and @is_real(blocker, access) }
+
   var elsewhere: Blocker? = none
   for mode, holders in @samples {
+    invariant if elsewhere is some(blocker) {
+      blocker.holder == holder
+        and @is_real(blocker, access)
+        and @conflicts_elsewhere(holder, access)
+    }
+
+    invariant every done: Mode {
+      if not _rest.has(done)
+          and clash(done, access.mode, false) is not none
+          and any sample in @samples_of(holder, done) { sample.item != access.item } {
+        elsewhere is not none
+      }
+    }
+
     found = clash(mode, access.mode, is_same_item: false) else continue
     other = holders.get(holder)?.first_where(sample => sample.item != access.item) else continue
     if elsewhere is none or found is :front {
@@ -229,10 +250,7 @@ pub fn Locks.blocker(
     }
   }
 
-  if elsewhere?.clash == :front { return elsewhere }
-
-  stake = @stakes_by_item.get(access.item)?.by_holder.get(holder) else return elsewhere
-  blocker_in(stake, access, @outlook(asker, access, target)) else elsewhere
+  elsewhere
 }
 
 // Where a holder that has taken from the queue comes, among the blockers of a wait for its front.
@@ -263,6 +281,24 @@ pub data Outlook {
 }
 
 pub fn Locks.outlook(self, asker: Str, access: Access, target: Collection) -> Outlook {
+  claim result.is_asker_short == @would_be_short(asker, asker, access, target)
+  claim every holder: Text {
+    if holder != asker and @known(holder, access.item) > 0 {
+      @would_be_short(holder, asker, access, target)
+        == (result.scarce_copies is some(copies)
+          and copies + max(@added(holder, access.item), 0) < @known(holder, access.item))
+    }
+  }
+
+  prove every holder: Text {
+    if @known(holder, access.item) > 0 {
+      @stakes_by_item.get(access.item) is some(stakes)
+        and stakes.by_holder.get(holder) is some(stake)
+        and stake.history == @history(holder, access.item)
+        and @known(holder, access.item) - max(@added(holder, access.item), 0) <= stakes.most_needed
+    }
+  }
+
   match @stakes_by_item.get(access.item) {
     some(stakes) => outlook_in(stakes, asker, access, target)
     none => outlook_in(Stakes(), asker, access, target)
@@ -296,37 +332,50 @@ fn Locks.on_same_item(self, asker: Str, access: Access, target: Collection) -> L
 
   stakes = @stakes_by_item.get(access.item) else return []
 
-  outlook = outlook_in(stakes, asker, access, target)
-  prove outlook.is_asker_short == @would_be_short(asker, asker, access, target)
-
-  is_anyone_in_the_way = outlook.scarce_copies is not none
-    or Mode.all.any(
-      mode => stakes.has_lock(mode)
-        and binding_clash(mode, access.mode, outlook, has_added: true) is not none
-    )
-  if not is_anyone_in_the_way { return [] }
+  outlook = @outlook(asker, access, target)
+  prove every holder: Text { stakes.history(holder) == @history(holder, access.item) }
+  if not may_block(stakes, access.mode, outlook) { return [] }
 
   var blockers = List<Blocker>()
-  for _, stake in stakes.by_holder {
+  for holder, stake in stakes.by_holder {
     invariant every blocker in blockers {
       blocker.holder != asker
         and @is_real(blocker, access)
         and @conflicts_on_item(asker, blocker.holder, access, target)
     }
 
-    invariant every done, _ in stakes.by_holder {
+    invariant every done: Text {
       if not _rest.has(done) and done != asker and @conflicts_on_item(asker, done, access, target) {
         any blocker in blockers { blocker.holder == done }
       }
     }
 
-    if stake.holder == asker { continue }
-    prove stake.history == @history(stake.holder, access.item)
-    prove is_short(stake.share, outlook) == @would_be_short(stake.holder, asker, access, target)
-    if blocker_in(stake, access, outlook) is some(blocker) { blockers.push(blocker) }
+    if holder == asker { continue }
+    found = blocker_in(stake, access, outlook)
+    prove stake.holder == holder and stake.history == @history(holder, access.item)
+    prove (found is not none) == @conflicts_on_item(asker, holder, access, target)
+    if found is some(blocker) { blockers.push(blocker) }
   }
 
   blockers
+}
+
+// Returns false if the totals alone show that none of the stakes is in the way.
+fn may_block(stakes: Stakes, asked: Mode, outlook: Outlook) -> Bool {
+  claim every holder: Text {
+    if has_binding_lock(
+      stakes.history(holder),
+      asked,
+      outlook.is_asker_short,
+      outlook.is_next_the_same,
+    ) {
+      result
+    }
+  }
+
+  outlook.scarce_copies is not none or Mode.all.any(mode => {
+    stakes.has_lock(mode) and binding_clash(mode, asked, outlook, has_added: true) is not none
+  })
 }
 
 fn blocker_in(stake: Stake, access: Access, outlook: Outlook) -> Blocker? {

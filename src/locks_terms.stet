@@ -36,6 +36,14 @@ spec fn stakes_in(stakes_by_item: Map<Text, Stakes>, item: Text) -> [Stake] {
   if stakes_by_item.get(item) is some(stakes) { stakes.by_holder.values() } else { [] }
 }
 
+spec fn has_stake(stakes_by_item: Map<Text, Stakes>, holder: Text, item: Text) -> Bool {
+  stakes_by_item.get(item) is some(stakes) and stakes.by_holder.has(holder)
+}
+
+spec fn staked_in(stakes_by_item: Map<Text, Stakes>, holder: Text, item: Text) -> [Lock] {
+  if stakes_by_item.get(item) is some(stakes) { stakes.history(holder) } else { [] }
+}
+
 spec fn Locks.samples_of(self, holder: Text, mode: Mode) -> [Sample] {
   holders = @samples.get(mode) else return []
   if holders.get(holder) is some(samples) { samples } else { [] }
@@ -44,6 +52,17 @@ spec fn Locks.samples_of(self, holder: Text, mode: Mode) -> [Sample] {
 pub spec fn have_one_each(stakes: [Stake]) -> Bool {
   every j in 0..stakes.size {
     every i in 0..j { stakes[i].holder != stakes[j].holder }
+  }
+}
+
+// Each holder of locks on an item has one stake in it, which is made of just those locks.
+pub proof fn stakes_are_histories(table: Locks, item: Text) {
+  claim have_one_each(table.stakes(item))
+  claim every stake in table.stakes(item) { stake.history == table.history(stake.holder, item) }
+  claim every holder: Text {
+    if not table.history(holder, item).is_empty() {
+      any stake in table.stakes(item) { stake.holder == holder }
+    }
   }
 }
 

@@ -52,10 +52,6 @@ pub spec fn is_in_force(history: [Lock], mode: Mode) -> Bool {
 
 pub fn Stake.new(holder: Str) -> Stake { Stake { holder } }
 
-pub spec fn Stake.has_lock(self, mode: Mode) -> Bool {
-  any lock in @locks { lock.mode == mode }
-}
-
 pub fn Stake.add(edit self, lock: Lock) {
   claim @holder == old @holder and @history == old @history + [lock]
 

@@ -1,6 +1,7 @@
 // All the stakes in one item, with totals that spare most operations from looking at each of them.
 import ./conflict { Mode }
-import ./stake { Lock, Stake }
+import ./escrow { added_by, gain_of }
+import ./stake { Lock, Stake, is_in_force, modes_of }
 
 const mode_count = Mode.all.size
 
@@ -9,7 +10,7 @@ pub type Stakes {
   pub readonly at_risk: Int = 0,
   // The most safe copies that any holder has needed, even one that has since ended.
   pub readonly most_needed: Int = 0,
-  holder_counts: [u32; mode_count] = [0; mode_count],  // by mode
+  lock_counts: [u32; mode_count] = [0; mode_count],  // by mode
 }
   claim every holder, stake in @by_holder { stake.holder == holder }
   claim @at_risk == @by_holder.values().sum(stake => max(stake.share.added, 0))
@@ -17,32 +18,72 @@ pub type Stakes {
     stake.share.known - max(stake.share.added, 0) <= @most_needed
   }
   claim every mode: Mode {
-    @holder_counts[Int(mode)] == @by_holder.values().count(stake => stake.has_lock(mode))
+    @lock_counts[Int(mode)] == @by_holder.values().sum(stake => locks_in(stake.locks, mode))
   }
 
 pub fn Stakes.new() -> Stakes { Stakes {} }
 
 pub fn Stakes.has_lock(self, mode: Mode) -> Bool {
-  claim every _, stake in @by_holder {
-    if stake.has_lock(mode) { result }
+  claim every holder: Text {
+    if is_in_force(@history(holder), mode) { result }
   }
 
-  @holder_counts[Int(mode)] > 0
+  @lock_counts[Int(mode)] > 0
 }
 
+pub spec fn Stakes.history(self, holder: Text) -> [Lock] {
+  if @by_holder.get(holder) is some(stake) { stake.history } else { [] }
+}
+
+spec fn Stakes.added(self, holder: Text) -> Int { added_by(modes_of(@history(holder))) }
+
 pub fn Stakes.add(edit self, holder: Str, lock: Lock) {
+  claim every other: Text {
+    before = (old self).history(other)
+    @by_holder.has(other) == (other == holder or (old @by_holder).has(other))
+      and @history(other) == if other == holder { before + [lock] } else { before }
+  }
+
+  claim {
+    added = (old self).added(holder)
+    @at_risk == old @at_risk - max(added, 0) + max(added + gain_of(lock.mode), 0)
+  }
+
   edit stake = @by_holder.get_or_insert_by(holder, () => Stake(holder))
   @at_risk -= stake.share.at_risk()
-  for held in stake.locks { @holder_counts[Int(held.mode)] -= 1 }
+  count_locks(edit @lock_counts, stake, -1)
 
   stake.add(lock)
   @at_risk += stake.share.at_risk()
-  for held in stake.locks { @holder_counts[Int(held.mode)] += 1 }
+  count_locks(edit @lock_counts, stake, 1)
   @most_needed = max(@most_needed, stake.share.known - stake.share.at_risk())
 }
 
 pub fn Stakes.remove(edit self, holder: Str) {
+  claim every other: Text {
+    @by_holder.has(other) == (other != holder and (old @by_holder).has(other))
+      and @history(other) == if other == holder { [] } else { (old self).history(other) }
+  }
+
+  claim @at_risk == old @at_risk - max((old self).added(holder), 0)
+
   stake = @by_holder.swap_remove(holder) else return
   @at_risk -= stake.share.at_risk()
-  for held in stake.locks { @holder_counts[Int(held.mode)] -= 1 }
+  count_locks(edit @lock_counts, stake, -1)
 }
+
+fn count_locks(edit counts: [u32; mode_count], stake: Stake, change: Int) {
+  claim every mode: Mode {
+    counts[Int(mode)] == (old counts)[Int(mode)] + change * locks_in(stake.locks, mode)
+  }
+
+  for at, lock in stake.locks {
+    invariant every mode: Mode {
+      counts[Int(mode)] == (old counts)[Int(mode)] + change * locks_in(stake.locks[..at], mode)
+    }
+
+    counts[Int(lock.mode)] = u32(Int(counts[Int(lock.mode)]) + change)
+  }
+}
+
+spec fn locks_in(locks: [Lock], mode: Mode) -> Int { locks.count(lock => lock.mode == mode) }
