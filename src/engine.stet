@@ -253,7 +253,7 @@ fn Engine.run(edit self, name: Str, take step: Step, access: Access) {
   if edit @waiters.get(collection) is some(waiters) { waiters.wake(name, access) }
 
   edit transaction = @transactions[name]
-  @locks.get_or_insert(collection, Locks()).acquire(name, access, transaction.steps.size)
+  @locks.get_or_insert_by(collection, () => Locks()).acquire(name, access, transaction.steps.size)
   transaction.collections.add(collection)
   transaction.steps.push(step)
   @events.push(:answered(name, step))

@@ -21,7 +21,7 @@ pub type Locks {
   // For clashes between different items, the first two items that each holder locked in each mode.
   // Two are enough to find one that differs from any given item.
   samples: Map<Mode, Map<Text, List<Sample>>> = Map(),
-  // For a mode whose locks have all been on one item since it last had none, that item.
+  // If a queue's adds, or its takes, have all been of one item since there were none, that item.
   sole_items: Map<Mode, Text> = Map(),
   held: ProofOnly<List<Held>> = proof_only([]),  // every lock, which the fields above sum up
 }
@@ -107,7 +107,7 @@ pub fn Locks.acquire(edit self, holder: Str, access: Access, step: Size) {
   stakes.add(holder, Lock { mode: access.mode, step })
 
   edit holders = @samples.get_or_insert(access.mode, Map())
-  if holders.is_empty() {
+  if holders.is_empty() and access.mode is :pushed | :took {
     @sole_items[access.mode] = access.item
   } else if @sole_items.get(access.mode) is some(sole) and sole != access.item {
     @sole_items.swap_remove(access.mode)
@@ -220,7 +220,7 @@ pub fn Locks.blocker(
 
   stakes = @stakes_by_item.get(access.item) else return elsewhere
   stake = stakes.by_holder.get(holder) else return elsewhere
-  blocker_in(stake, access, @outlook(asker, access, target)) else elsewhere
+  blocker_in(holder, stake, access, @outlook(asker, access, target)) else elsewhere
 }
 
 fn Locks.blocker_elsewhere(self, holder: Str, access: Access) -> Blocker? {
@@ -351,7 +351,7 @@ fn Locks.on_same_item(self, asker: Str, access: Access, target: Collection) -> L
     }
 
     if holder == asker { continue }
-    found = blocker_in(stake, access, outlook)
+    found = blocker_in(holder, stake, access, outlook)
     prove stake.holder == holder and stake.history == @history(holder, access.item)
     prove (found is not none) == @conflicts_on_item(asker, holder, access, target)
     if found is some(blocker) { blockers.push(blocker) }
@@ -378,26 +378,26 @@ fn may_block(stakes: Stakes, asked: Mode, outlook: Outlook) -> Bool {
   })
 }
 
-fn blocker_in(stake: Stake, access: Access, outlook: Outlook) -> Blocker? {
+fn blocker_in(holder: Str, stake: Stake, access: Access, outlook: Outlook) -> Blocker? {
   claim (result is not none)
     == ((stake.share.known > 0 and is_short(stake.share, outlook))
       or has_binding_lock(
         stake.history, access.mode, outlook.is_asker_short, outlook.is_next_the_same,
       ))
   claim if result is some(blocker) {
-    blocker.holder == stake.holder and is_among(blocker, stake.history, access.mode, true)
+    blocker.holder == holder and is_among(blocker, stake.history, access.mode, true)
   }
 
   if stake.witness is some(witness) and is_short(stake.share, outlook) {
     found = clash(witness.mode, access.mode, is_same_item: true)
       else panic("only a removal can leave another transaction short")
-    return Blocker { holder: stake.holder, step: witness.step, clash: found }
+    return Blocker { holder, step: witness.step, clash: found }
   }
 
   for lock in reverse stake.locks {
     if binding_clash(lock.mode, access.mode, outlook, has_added: stake.share.added > 0)
         is some(found) {
-      return Blocker { holder: stake.holder, step: lock.step, clash: found }
+      return Blocker { holder, step: lock.step, clash: found }
     }
   }
 

@@ -82,9 +82,8 @@ fn answer_text(answer: Answer) -> Text {
 fn request_text(request: Request) -> Text { operation_text(request.collection, request.operation) }
 
 fn operation_text(collection: Str, operation: Operation) -> Text {
-  var text = "{operation.verb.word} {quote(collection)}"
-  if operation.verb.takes_item { text.add(" {quote(operation.item)}") }
-  text
+  if not operation.verb.takes_item { return "{operation.verb.word} {quote(collection)}" }
+  "{operation.verb.word} {quote(collection)} {quote(operation.item)}"
 }
 
 fn condition_text(condition: Condition) -> Text {

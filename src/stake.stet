@@ -5,7 +5,7 @@ import ./escrow { Share, added_by, gain_of, known_by, needs_copy }
 pub data Lock { mode: Mode, step: Size }
 
 pub type Stake {
-  pub readonly holder: Text,
+  pub readonly holder: ProofOnly<Text>,
   pub readonly locks: List<Lock> = [],  // its latest in each mode, oldest first
   pub readonly share: Share = Share {},
   pub readonly witness: Lock? = none,  // the operation since which it has known of a copy
@@ -50,7 +50,7 @@ pub spec fn is_in_force(history: [Lock], mode: Mode) -> Bool {
   last.mode == mode or is_in_force(history[..history.size - 1], mode)
 }
 
-pub fn Stake.new(holder: Str) -> Stake { Stake { holder } }
+pub fn Stake.new(holder: Str) -> Stake { Stake { holder: proof_only(holder) } }
 
 pub fn Stake.add(edit self, lock: Lock) {
   claim @holder == old @holder and @history == old @history + [lock]
