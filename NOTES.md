@@ -1,14 +1,7 @@
 # Notes
 
 ## Open questions
-- **What if an unfinished transaction is using the empty collection that I drop?** The ticket only
-  refuses one that has items, but dropping this one would break rules 1, 3, 4 or 8. So it's refused
-  too, at once, and doesn't wait:
-  - `kept KIND C, as T is using it`, if T has had an answer from C, even one that changed nothing.
-  - `kept KIND C, as T may still use it`, if C is named in a line of T's that's held back, or that a
-    retry could run again, whatever that line's condition.
-- **Do unfinished changes count toward "has items"?** Here they do, and `it isn't empty` comes before
-  the other two reasons.
+None.
 
 ## Rules that must always hold
 1. Undoing my transaction takes back all of its changes, and never disturbs anyone else's.
@@ -30,13 +23,17 @@
 11. A collection that's created under a dropped one's name acts just as one with a fresh name would.
 12. A command never changes a store other than the one that it opened.
 13. Recovery never destroys bytes that it couldn't read, even if it's itself cut off by a crash.
+14. A change for speed or memory leaves each script printing the same lines, in the same order.
 
 ## Other rules
 - Whether two operations conflict can depend on a bag's or a queue's copies, as well as on arguments
   and results: `remove x` doesn't wait for an unfinished `add x` if there's another x to remove.
 - A waiting operation may be overtaken, so a steady stream of readers can starve a writer.
-- Any number of transactions may wait, but hundreds that wait for hundreds are slow (README.md has
-  figures).
+- A drop of an empty collection that's in use is refused at once, or it would break rules 1, 3, 4 or 8.
+  That's so even if the user's answers changed nothing, and whatever the condition of a line that's
+  held back or could be retried.
+- Unfinished changes count toward a collection's items when it's dropped, and `it isn't empty` comes
+  before the other reasons.
 - An answer's name is any word, even `as` or `the`. Quoting a keyword doesn't stop it being one.
 - The sorts of answer are `ok`; `yes` or `no`; a number; and an item or `empty`. So testing a set's
   `count` for 2 is no mistake, though it never passes.
@@ -49,8 +46,11 @@
 - Names and items are UTF-8 with no NUL, as a shell's words are, and are compared byte for byte.
 - A script's lines may end in CR LF, but a byte-order mark isn't skipped.
 - `run` takes a folder with no log for a new store, even if it once had one.
+- Two folders whose logs are hard links to one file aren't separate stores: a run adds to both.
 - A store's `log` may be a link, if that never leaves the store's folder on the way to its file,
   and doesn't lead to a `log.kept-N`.
+- A run whose store is removed goes on reporting commits until its next checkpoint. They're lost with
+  the store.
 - A queue has no `remove`, and a set or a bag has no `first` or `take-first`. Creating a collection
   that exists as another kind is a mistake.
 - A checkpoint lists the collections in the order that they were created, whatever has been dropped.

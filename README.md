@@ -119,7 +119,7 @@ The end of the script aborts a victim that's still held, and skips the lines tha
 
 Victims can collide again. If twenty bookings each check a set's size and then add to it, and their
 commits all come last, each round of tries seats one more. Every wait is explained again in each round,
-so 400 such bookings for 200 seats take about 4 s, and print five million lines.
+so 1,000 such bookings for 500 seats print 75 million lines, in about 20 s and 7 MiB of memory.
 
 ## What waits
 | These wait for each other | These don't |
@@ -133,13 +133,14 @@ so 400 such bookings for 200 seats take about 4 s, and print five million lines.
 | `first`, and a take that changes which item is first | Any two operations that change nothing |
 
 All collections are held in memory, and a run that changes anything rewrites the log when it ends. A
-million operations take about 1.5 s, and an unfinished change holds about 600 bytes. Lines that arrive
-together share one sync for each mebibyte that they print. An operation costs more with each open transaction on its item, so 20,000
-that add the same one take about 4 s.
+million operations take about 2 s, and an unfinished change holds about 700 bytes. Lines that arrive
+together share one sync for each mebibyte that they print.
 
-Many waiters cost far more. All of a collection's waiters are judged again, against all whom they wait
-for, whenever a transaction that used it ends or an operation may affect one of them. With 50 writers
-open and 50 `size` waiting for them, 10,000 more adds take 2 s, and with 200 of each, 30 s.
+100,000 waiters behind one transaction take about a second, and so does one waiter behind 100,000. But
+a waiter is judged again for each operation that's on its item or may clash with it, and when that one's
+transaction ends. So with 200 `size` waiting, 10,000 more adds take 1 s. And in a bag or a queue, an
+operation that has to wait, or finds copies scarce, may look at every open transaction on its item.
+REVIEWS.md has other limits, such as the cost of a long chain of waits.
 
 ## What's proved, and what's tested
 Each part below is proved by itself, unless it panics or never ends. That the parts fit together is
@@ -156,7 +157,7 @@ and that no crash loses a reported commit or drop.
 - Only tested: that each operation gives the answer and makes the change that the table of script
   lines describes. The proofs above compare orders, and take those as they are.
 
-**Waits** (src/locks.stet, src/lock_laws.stet, src/deadlock.stet)
+**Waits** (src/locks.stet, src/lock_laws.stet, src/waiters.stet, src/deadlock.stet)
 - An operation that clashes with another transaction's lock has to wait, unless a spare copy helps.
 - A wait names just the transactions whose locks are in its way, and blames an operation of each that
   clashes as stated. If some have taken another item from the front of the queue, it may name only
@@ -164,11 +165,14 @@ and that no crash loses a reported commit or drop.
 - A transaction never relies on a copy that other transactions' aborts could take away.
 - When another operation runs and a waiter isn't judged again, it would have had to wait for just the
   same transactions.
+- Whether a waiter has to wait for a holder stays the same while its own item and sort of lock, that
+  holder's locks, the item's spare copies and what's next in the queue do.
 - The search for a deadlock finds one exactly when its transaction is on a cycle of recorded waits.
 - Only tested: that each operation takes its lock, and keeps it until its transaction ends; that the
-  recorded waits are up to date; that a wait for a spare copy is really needed; that it's safe for a
-  take to release its own transaction's lock from an earlier `first`; and when a deadlock is looked
-  for, and whom it aborts.
+  recorded waits are up to date, which includes who is judged again when a transaction ends, against
+  whom, and in what order; that a wait for a spare copy is really needed; that it's safe for a take to
+  release its own transaction's lock from an earlier `first`; and when a deadlock is looked for, and
+  whom it aborts.
 
 **Aborts and recovery** (src/database.stet, src/recovery_laws.stet)
 - An abort takes back all of its transaction's changes, and nobody else's. What it took from a queue
@@ -213,7 +217,8 @@ and that no crash loses a reported commit or drop.
 - A run takes a checkpoint only when no records are waiting to be appended, and appends nothing after
   an append or a checkpoint has failed. A checkpoint only succeeds once it has saved a file durably,
   and then opened one to append to.
-- A command opens at most one folder to change, and changes files only through that, never by a path.
+- A command opens at most one folder to change, creating it if need be. It changes files only through
+  that open folder, and never by a path.
 - If the reader leaves out the end of a log, the store only opens once that log has been replaced, and
   it's only replaced once all its bytes have been saved durably in a new file.
 - The bytes of one undamaged write read back as the records that were written.
@@ -240,6 +245,8 @@ and that no crash loses a reported commit or drop.
   script, on one that drops collections, on six random ones, on the checkpoint that a growing log sets
   off, and on the recovery of a torn log. It swaps the store for another before each file operation of
   a `run` and a `show`. test/large.sh has a real kill.
+- test/crowds.sh times 100,000 waiters behind one transaction, and one waiter behind 100,000, on each
+  kind of collection.
 
 Checked on every call: a change or an inverse is only applied to a collection that it fits, and a
 collection is only dropped if nobody holds a lock on it.
