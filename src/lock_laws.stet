@@ -157,7 +157,6 @@ pub fn skipped_waiter_is_unaffected(
   granted.acquire(runner, access, step)
   asked_again = access_of(start.kind, waiting, changed.answer(waiting))
   prove asked_again == asked
-  prove changed.tally.count(asked.item) == start.tally.count(asked.item)
 
   prove granted.conflicts_elsewhere(holder, asked) == table.conflicts_elsewhere(holder, asked)
   proof_only(

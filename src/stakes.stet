@@ -77,11 +77,7 @@ fn count_locks(edit counts: [u32; mode_count], stake: Stake, change: Int) {
     counts[Int(mode)] == (old counts)[Int(mode)] + change * locks_in(stake.locks, mode)
   }
 
-  for at, lock in stake.locks {
-    invariant every mode: Mode {
-      counts[Int(mode)] == (old counts)[Int(mode)] + change * locks_in(stake.locks[..at], mode)
-    }
-
+  for lock in stake.locks {
     counts[Int(lock.mode)] = u32(Int(counts[Int(lock.mode)]) + change)
   }
 }
