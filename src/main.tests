@@ -611,6 +611,7 @@ fn check_under_faults(setup: [Statement], parts: [List<Statement>]) {
 
 test "whatever fails in a random script, the store keeps whole commits, and all that were reported"
     with scenarios {
+  set_time_limit(120s)
   var rng = random.new(each(0..6))
   workload = Workload.draw(edit rng)
   parts = workload.script(edit rng, 48).chunks(12).map(part => copy part)
