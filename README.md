@@ -45,7 +45,8 @@ a damaged one with reported commits. So they first keep the whole old log in the
 and exit with 3. No command changes or removes a copy, or reads it as the store.
 
 If STORE is moved while a command runs, or comes to name another store, the command carries on in the
-one that it opened. If that one is removed, a run stops at its next checkpoint, with exit code 3.
+one that it opened. If that one is removed, a run stops at its next write, with exit code 3, and
+doesn't report the commit that it couldn't write.
 
 The exit code is 1 if a transaction was aborted without asking to be and wasn't retried, 2 for a
 mistake in the command line or the script, 3 if the store is damaged or in use or a read or write
