@@ -123,6 +123,53 @@ test "victims start over in the order of their aborts, and the exit code is 0" w
   })
 }
 
+test "a script with CR LF, a comment and leading zeros retries the victim of a cycle of three"
+    with scenarios {
+  text = """
+    create set s
+    ann: begin
+    bob: begin
+    cy: begin retries 007
+    ann: add s a
+    bob: add s b
+    cy: add s c
+    ann: contains s b
+    bob: contains s c
+    cy: contains s a  # closes the cycle
+    cy: commit
+    ann: commit
+    bob: commit
+
+    """
+  stdout = """
+    created set s
+    ann: add s a -> yes
+    bob: add s b -> yes
+    cy: add s c -> yes
+    ann: contains s b waits (it would answer yes)
+      for bob: add s b -> yes (line 6), as the order decides whether the item is found
+    bob: contains s c waits (it would answer yes)
+      for cy: add s c -> yes (line 7), as the order decides whether the item is found
+    cy: contains s a waits (it would answer yes)
+      for ann: add s a -> yes (line 5), as the order decides whether the item is found
+    cy: aborted to end a deadlock (cy waits for ann waits for bob waits for cy)
+      undo: remove s c
+      will retry (1 of 7) after ann
+    bob: contains s c -> no
+    bob: committed
+    ann: contains s b -> yes
+    ann: committed
+    cy: retrying
+    cy: add s c -> yes
+    cy: contains s a -> yes
+    cy: committed
+
+    """
+  scenarios.run(main, autostart: false, () => {
+    expect run_script(text.replace("\n", "\r\n")) == CommandResult { stdout }
+  })
+}
+
 test "lines are answered as they arrive, and a power cut keeps what was answered" with scenarios {
   with_store(() => {
     process = start_command("run db")
@@ -153,6 +200,16 @@ test "a closed store with any byte changed or cut off is refused, and left alone
         expect result.exit_code == 3 and result.stderr.starts_with("commute: the store is damaged")
         expect read_file_bytes("db/log") == damaged
       }
+    }
+  })
+}
+
+test "a folder whose log is some other file is refused" with scenarios {
+  scenarios.run(main, autostart: false, () => {
+    write_file("db/log", "my own notes, and no store\n")
+    expect run_script("create set s\n") == CommandResult {
+      exit_code: 3,
+      stderr: "commute: the store is damaged, or isn't one: its log doesn't begin like one\n",
     }
   })
 }
@@ -230,14 +287,24 @@ test "after a kill, log has each change's inverse, and show leaves the change ou
 
 test "recovery undoes a change from before a checkpoint, around what committed since"
     with scenarios {
+  command = each("run db", "show db")
   with_store(() => {
     result = run_script(
       "ann: begin\nann: take-first q\ncheckpoint\nbob: begin\nbob: add q b\nbob: commit\ncrash\nann: commit"
     )
-    expect result.exit_code == 4 and result.stdout.ends_with("bob: committed\n")
-    expect run_command("log db").stdout
-      .contains("q holds:\nann: unfinished\n  undo: push-front q a\n")
-    expect run_script("").stderr == "recovery: aborted ann\n  undo: push-front q a\n"
+    expect result.exit_code == 4
+    expect result.stdout == "ann: take-first q -> item a\nbob: add q b -> ok\nbob: committed\n"
+    expect run_command("log db").stdout == """
+      created queue q
+      q holds:
+      ann: unfinished
+        undo: push-front q a
+      bob: push-back q b
+        undo: pop-back q b
+      bob: committed
+
+      """
+    expect run_command(command).stderr == "recovery: aborted ann\n  undo: push-front q a\n"
     expect run_command("show db").stdout == "queue q: a b\n"
   })
 }

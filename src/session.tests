@@ -49,6 +49,82 @@ test "a wait is explained, and holds back only the waiter's lines" {
     """
 }
 
+test "a take waits for the front of a queue, and an add for every add of another item" {
+  text = """
+    create queue jobs
+    s: begin
+    s: add jobs a
+    s: add jobs b
+    s: commit
+    ann: begin
+    bob: begin
+    cy: begin
+    ann: take-first jobs
+    ann: add jobs c
+    bob: add jobs c
+    cy: add jobs d
+    cy: commit
+    bob: take-first jobs
+    bob: commit
+    ann: abort
+    """
+  expect transcript(text) == """
+    created queue jobs
+    s: add jobs a -> ok
+    s: add jobs b -> ok
+    s: committed
+    ann: take-first jobs -> item a
+    ann: add jobs c -> ok
+    bob: add jobs c -> ok
+    cy: add jobs d waits (it would answer ok)
+      for ann: add jobs c -> ok (line 10), as the order decides which item is queued first
+      for bob: add jobs c -> ok (line 11), as the order decides which item is queued first
+    bob: take-first jobs waits (it would answer item b)
+      for ann: take-first jobs -> item a (line 9), as the order decides which item is at the front
+    ann: aborted
+      undo: pop-back jobs c
+      undo: push-front jobs a
+    bob: take-first jobs -> item a
+    bob: committed
+    cy: add jobs d -> ok
+    cy: committed
+    """
+}
+
+test "a wait for a spare copy becomes a wait for the remove that took the last one" {
+  text = """
+    create bag stock
+    s: begin
+    s: add stock nut
+    s: commit
+    ann: begin
+    bob: begin
+    cy: begin
+    ann: add stock nut
+    bob: remove stock nut
+    cy: remove stock nut
+    cy: commit
+    ann: abort
+    bob: commit
+    """
+  expect transcript(text) == """
+    created bag stock
+    s: add stock nut -> ok
+    s: committed
+    ann: add stock nut -> ok
+    bob: remove stock nut -> yes
+    cy: remove stock nut waits (it would answer yes)
+      for ann: add stock nut -> ok (line 8), as there may be no other copy
+    ann: aborted
+      undo: remove stock nut
+    cy: remove stock nut waits (it would answer no)
+      for bob: remove stock nut -> yes (line 9), as the order decides whether the item is found
+    bob: committed
+    cy: remove stock nut -> no
+    cy: committed
+    """
+}
+
 test "a deadlock's victim is skipped to its end, and can then begin again" {
   text = """
     create queue jobs
@@ -613,6 +689,60 @@ test "a skipped line keeps its collection only while a retry could run it" {
   expect drops("bob: begin retries 2\n{rest}") == [kept_for_bob, kept_for_bob, kept_for_bob]
   expect drops("bob: begin retries 1\n{rest}") == [kept_for_bob, kept_for_bob, dropped]
   expect drops("bob: {each("begin", "begin retries 0")}\n{rest}")[0] == dropped
+}
+
+test "a drop says who is in its way, and goes through once they have ended" {
+  text = """
+    create set s
+    create queue q
+    create bag b
+    ann: begin
+    ann: size b
+    ann: add s x
+    bob: begin
+    bob: count s x
+    bob: first q
+    bob: commit
+    drop b
+    drop q
+    ann: commit
+    drop b
+    drop q
+    create set s
+    """
+  expect transcript(text) == """
+    created set s
+    created queue q
+    created bag b
+    ann: size b -> 0
+    ann: add s x -> yes
+    bob: count s x waits (it would answer 1)
+      for ann: add s x -> yes (line 6), as the order decides whether the item is found
+    kept bag b, as ann is using it
+    kept queue q, as bob may still use it
+    ann: committed
+    bob: count s x -> 1
+    bob: first q -> empty
+    bob: committed
+    dropped bag b
+    dropped queue q
+    set s exists
+    """
+}
+
+test "of several who could retry a line, a drop names the first to begin, and not to reach it" {
+  text = """
+    bob: begin retries 1
+    cy: begin retries 1
+    cy: size s as n
+    cy: if n is 9 then first q
+    bob: size s as n
+    bob: if n is 9 then first q
+    drop q
+    bob: commit
+    drop q
+    """
+  expect drops(text) == [kept_for_bob, "kept queue q, as cy may still use it"]
 }
 
 type Client = ann | bob | cy

@@ -27,5 +27,21 @@ expect_text out 't: add s a -> no'
 expect_exit 2 "$PROGRAM" run db missing
 expect_text err 'no such file or folder'
 
+# Prints a script, and removes the store once the run has answered its first line.
+remove_midway() {
+  echo 'create set early'
+  for _ in $(seq 300); do
+    if grep -q 'created set early' out; then break; fi
+    sleep 0.1
+  done
+  rm -r db
+  printf 't: begin\nt: add s b\nt: commit\n'
+}
+
+# A run whose store is removed stops at its next write, and doesn't report that commit.
+remove_midway | expect_exit 3 "$PROGRAM" run db
+expect_text err 'no such file or folder'
+[ "$(cat out)" = 'created set early' ] || { echo "a lost write was reported: $(cat out)"; exit 1; }
+
 expect_exit 0 "$PROGRAM" --help
 expect_text out usage
