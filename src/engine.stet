@@ -1,6 +1,7 @@
 // Runs overlapping transactions. An operation is applied in place as soon as it commutes with all
 // the unfinished ones, and keeps its lock until its transaction ends. The engine does no input or
 // output: its caller has to store the records that it makes before reporting its events.
+import ./clashes { Clashes }
 import ./collection { change_for }
 import ./conflict { Access, Clash, access_of }
 import ./database { Database, Record, Undo }
@@ -30,16 +31,7 @@ pub type Event =
   | aborted(transaction: Text, cause: AbortCause, undone: List<Undo>)
 
 // The access, the outlook and the clashes are as they were when it was last judged.
-data Wait {
-  request: Request,
-  ticket: Ticket,
-  access: Access,
-  outlook: Outlook,
-  clashes_by_holder: Map<Text, Clash>,
-}
-
-// A wait for the front of a queue has no other reasons.
-fn Wait.is_for_front(self) -> Bool { @clashes_by_holder.value_at(0) is :front }
+data Wait { request: Request, ticket: Ticket, access: Access, outlook: Outlook, clashes: Clashes }
 
 data Transaction {
   steps: List<Step> = [],
@@ -52,12 +44,10 @@ data Transaction {
 data Suspect { name: Text, holders: List<Text> }
 
 // What a request would come to if it ran now.
-data Trial {
-  answer: Answer,
-  access: Access,
-  blockers: List<Blocker>,
-  among: List<Text>? = none,  // the holders that were judged, if not all were
-}
+data Judgment { answer: Answer, access: Access, blockers: List<Blocker> }
+
+// What has changed in a wait that goes on: its answer, and which of the movers are in its way.
+data Amendment { answer: Answer, movers: List<Text>, blockers: List<Blocker> }
 
 pub type Engine {
   pub readonly database: Database,
@@ -149,7 +139,7 @@ pub fn Engine.perform(edit self, name: Str, request: Request) {
   require @database.collections.get(request.collection) is some(target)
     and supports(target.kind, request.operation.verb)
 
-  @attempt(name, request)
+  @run_or_wait(name, request)
   @unsettle(request.collection)
   @settle()
 }
@@ -190,42 +180,18 @@ fn Engine.log(edit self, take record: Record) {
   @records.push(record)
 }
 
-fn Engine.trial(self, name: Str, request: Request) -> Trial {
+fn Engine.run_or_wait(edit self, name: Str, take request: Request) {
+  Judgment { answer, access, blockers } = @judge(name, request)
+  step = Step { request, answer }
+  if blockers.is_empty() { @run(name, step, access) } else { @wait(name, step, access, blockers) }
+}
+
+fn Engine.judge(self, name: Str, request: Request) -> Judgment {
   target = @database.collections[request.collection]
   answer = target.answer(request.operation)
   access = access_of(target.kind, request.operation, answer)
   blockers = @locks.get(request.collection)?.blockers(name, access, target) else []
-  Trial { answer, access, blockers }
-}
-
-// Judges a waiter against only those who have moved since it was woken. Returns none unless it has
-// to go on waiting for the rest, just as it did.
-fn Engine.retrial(self, woken: Woken, wait: Wait) -> Trial? {
-  request = wait.request
-  movers = @waiters[request.collection].movers_since(woken)
-  if movers.size >= wait.clashes_by_holder.size { return none }
-
-  target = @database.collections[request.collection]
-  locks = @locks[request.collection]
-  answer = target.answer(request.operation)
-  access = access_of(target.kind, request.operation, answer)
-  if access != wait.access or locks.outlook(woken.name, access, target) != wait.outlook {
-    return none
-  }
-
-  var among = movers.sorted()
-  among.dedup()
-  blockers = among.filter_map(mover => locks.blocker(woken.name, mover, access, target))
-
-  // A blocker at the front of a queue hides any other.
-  if blockers.any(blocker => blocker.clash is :front or wait.is_for_front()) { return none }
-  Trial { answer, access, blockers, among }
-}
-
-fn Engine.attempt(edit self, name: Str, request: Request) {
-  trial = @trial(name, request)
-  step = Step { request, answer: trial.answer }
-  if trial.blockers.is_empty() { @run(name, step, trial.access) } else { @wait(name, step, trial) }
+  Judgment { answer, access, blockers }
 }
 
 fn Engine.run(edit self, name: Str, take step: Step, access: Access) {
@@ -259,46 +225,56 @@ fn Engine.run(edit self, name: Str, take step: Step, access: Access) {
   @events.push(:answered(name, step))
 }
 
-fn Engine.wait(edit self, name: Str, take step: Step, trial: Trial) {
-  var ticket = @last_ticket + 1, clashes_by_holder = Map<Text, Clash>()
-  match take @transactions[name].wait.take() {
-    some(earlier) => {
-      ticket = earlier.ticket
-      clashes_by_holder = take earlier.clashes_by_holder
-    }
-    none => @last_ticket = ticket
+// Begins a wait for just these blockers. If it replaces an earlier one, it keeps its place in line.
+fn Engine.wait(edit self, name: Str, take step: Step, take access: Access, blockers: [Blocker]) {
+  (ticket, reported) = match take @transactions[name].wait.take() {
+    some(earlier) => (earlier.ticket, take earlier.clashes)
+    none => (@issue_ticket(), Clashes([]))
   }
 
-  unreported =
-    trial.blockers.filter(blocker => clashes_by_holder.get(blocker.holder) != blocker.clash)
-  if not unreported.is_empty() {
-    @events.push(:waiting(name, step, unreported.map(blocker => @explain(blocker))))
-    for blocker in unreported { @transactions[blocker.holder].was_awaited = true }
-    if @transactions[name].was_awaited {
-      var holders = unreported.map(blocker => copy blocker.holder)
-      holders.retain(holder => not clashes_by_holder.has(holder))
-      @suspects.push(Suspect { name, holders })
-    }
-  }
-
-  match trial.among {
-    some(judged) => for holder in judged { clashes_by_holder.swap_remove(holder) }
-    none => clashes_by_holder = Map()
-  }
-
-  clashes_by_holder.reserve(trial.blockers.size)
-  for blocker in trial.blockers { clashes_by_holder[blocker.holder] = blocker.clash }
+  @announce(name, step, blockers, reported)
 
   collection = step.request.collection
-  outlook = @locks[collection].outlook(name, trial.access, @database.collections[collection])
-  @waiters.get_or_insert(collection, Waiters()).sleep(ticket, name, trial.access)
-  @transactions[name].wait = Wait {
-    request: step.request,
-    ticket,
-    access: trial.access,
-    outlook,
-    clashes_by_holder,
-  }
+  outlook = @locks[collection].outlook(name, access, @database.collections[collection])
+  clashes = Clashes(blockers)
+  @put_to_sleep(name, Wait { request: step.request, ticket, access, outlook, clashes })
+}
+
+fn Engine.amend_wait(edit self, name: Str, amendment: Amendment) {
+  var wait = @transactions[name].wait.take() else panic("there's no wait to amend")
+  step = Step { request: wait.request, answer: amendment.answer }
+  @announce(name, step, amendment.blockers, wait.clashes)
+  wait.clashes.amend(amendment.movers, amendment.blockers)
+  @put_to_sleep(name, wait)
+}
+
+fn Engine.issue_ticket(edit self) -> Ticket {
+  @last_ticket += 1
+  @last_ticket
+}
+
+fn Engine.put_to_sleep(edit self, name: Str, take wait: Wait) {
+  @waiters.get_or_insert(wait.request.collection, Waiters()).sleep(wait.ticket, name, wait.access)
+  @transactions[name].wait = wait
+}
+
+// Tells the waiter, and the search for deadlocks, of any blockers that are news.
+fn Engine.announce(edit self, name: Str, step: Step, blockers: [Blocker], reported: Clashes) {
+  news = blockers.filter(blocker => reported.is_news(blocker))
+  if news.is_empty() { return }
+
+  @events.push(:waiting(name, step, news.map(blocker => @explain(blocker))))
+  @note_suspect(name, news, reported)
+}
+
+fn Engine.note_suspect(edit self, name: Str, news: [Blocker], reported: Clashes) {
+  for blocker in news { @transactions[blocker.holder].was_awaited = true }
+  if not @transactions[name].was_awaited { return }
+
+  // A new reason to wait for the same holder closes no cycle.
+  var holders = news.map(blocker => copy blocker.holder)
+  holders.retain(holder => not reported.has_holder(holder))
+  @suspects.push(Suspect { name, holders })
 }
 
 fn Engine.explain(self, blocker: Blocker) -> Reason {
@@ -341,11 +317,11 @@ fn Engine.unsettle(edit self, collection: Str) {
   }
 }
 
-// Tries waiters again, until all that are left have a reason to wait and none is in a deadlock.
+// Judges waiters again, until all that are left have a reason to wait and none is in a deadlock.
 // Cycles are only looked for when every wait is up to date, so none is missed or imagined.
 fn Engine.settle(edit self) {
   loop {
-    while @unsettled.pop_front() is some(collection) { @retry_waiters(collection) }
+    while @unsettled.pop_front() is some(collection) { @judge_awake_waiters(collection) }
 
     // A cycle is closed by the newest of its waits.
     suspect = @suspects.pop() else return
@@ -358,33 +334,60 @@ fn Engine.cycle_closed_by(self, suspect: Suspect) -> List<Text>? {
 }
 
 // Goes once down the line. Any who are woken after their turn are left for another round.
-fn Engine.retry_waiters(edit self, collection: Str) {
+fn Engine.judge_awake_waiters(edit self, collection: Str) {
   var turn: Ticket = 0
   while @waiters.get(collection)?.next_awake(after: turn) is some((ticket, woken)) {
     turn = ticket
     wait = @transactions[woken.name].wait else panic("a listed waiter isn't waiting")
     request = copy wait.request
-    match @retrial(woken, wait) {
-      some(trial) => @wait(woken.name, Step { request, answer: trial.answer }, trial)
-      none => @attempt(woken.name, request)
+    match @judge_movers(woken, wait) {
+      some(amendment) => @amend_wait(woken.name, amendment)
+      none => @run_or_wait(woken.name, request)
     }
   }
 
   @unsettle(collection)
 }
 
-// Of the suspect's holders, only the new ones count. They come in the order in which a trial lists
-// them, which decides between cycles of one length.
+// A shortcut for a waiter behind a crowd, which judges only those who have moved since it was
+// woken. Returns none unless it has to go on waiting for the rest, just as it did.
+fn Engine.judge_movers(self, woken: Woken, wait: Wait) -> Amendment? {
+  request = wait.request
+  moves = @waiters[request.collection].movers_since(woken)
+  if moves.size >= wait.clashes.holder_count() { return none }
+
+  target = @database.collections[request.collection]
+  locks = @locks[request.collection]
+  answer = target.answer(request.operation)
+  access = access_of(target.kind, request.operation, answer)
+  if access != wait.access or locks.outlook(woken.name, access, target) != wait.outlook {
+    return none
+  }
+
+  var movers = moves.sorted()
+  movers.dedup()
+  blockers = movers.filter_map(mover => locks.blocker(woken.name, mover, access, target))
+
+  // A blocker at the front of a queue hides any other.
+  if blockers.any(blocker => blocker.clash is :front or wait.clashes.are_for_front()) {
+    return none
+  }
+
+  Amendment { answer, movers, blockers }
+}
+
+// Of the suspect's holders, only the new ones count. They come in the order in which a judgment
+// lists them, which decides between cycles of one length.
 fn Engine.waits_for(self, name: Str, suspect: Suspect) -> List<Text> {
   transaction = @transactions.get(name) else return []
   wait = transaction.wait else return []
   var holders = if name == suspect.name {
-    suspect.holders.filter(holder => wait.clashes_by_holder.has(holder))
+    suspect.holders.filter(holder => wait.clashes.has_holder(holder))
   } else {
-    wait.clashes_by_holder.keys()
+    wait.clashes.holders()
   }
 
-  if wait.is_for_front() {
+  if wait.clashes.are_for_front() {
     holders.sort_by(holder => @locks[wait.request.collection].place_at_front(holder))
   } else {
     holders.sort()

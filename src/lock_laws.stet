@@ -134,7 +134,7 @@ pub fn ending_keeps_it_safe(
   )
 }
 
-// A waiter that `may_affect` skips would make the same access if it were tried again, and would
+// A waiter that `may_affect` skips would make the same access if it were judged again, and would
 // have to wait for just the same transactions.
 pub fn skipped_waiter_is_unaffected(
   table: Locks,
