@@ -8,8 +8,9 @@ import ./collection { change_for }
 import ./conflict { Access, Clash, access_of }
 import ./database { Database, Record, Undo }
 import ./deadlock { cycle_through }
-import ./locks { Blocker, Locks, Outlook }
+import ./locks { Blocker, Locks }
 import ./operation { Answer, Kind, Operation, supports }
+import ./outlook { Outlook }
 import ./waiters { Ticket, Waiters, Woken }
 
 // `line` only serves to name the request in explanations.

@@ -65,17 +65,17 @@ pub fn Share.after(self, mode: Mode) -> Share {
 // The copies that would vanish if the transaction aborted.
 pub fn Share.at_risk(self) -> Int { max(@added, 0) }
 
-// `copies` is how many there are now, and `at_risk` the total of `at_risk()` over every share.
-pub fn Share.is_covered(self, copies: Int, at_risk: Int) -> Bool {
-  copies - (at_risk - @at_risk()) >= @known
-}
+// A copy is safe if it would be left whoever aborts. A transaction can count on those, and its own.
+pub fn Share.safe_copies_needed(self) -> Int { @known - @at_risk() }
+
+pub fn Share.is_covered(self, safe_copies: Int) -> Bool { safe_copies >= @safe_copies_needed() }
 
 pub data Outcome { share: Share, is_undone: Bool }
 
 // A covered transaction still has the copies that it knows of, whichever of the others are undone.
 pub proof fn covered_whatever_happens(own: Share, others: [Outcome], copies: Int, at_risk: Int) {
   require at_risk == own.at_risk() + others.sum(other => other.share.at_risk())
-  require own.is_covered(copies, at_risk)
+  require own.is_covered(copies - at_risk)
 
   claim copies - others.sum(other => if other.is_undone { other.share.added } else { 0 })
     >= own.known

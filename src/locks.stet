@@ -4,7 +4,8 @@ part locks_terms
 
 import ./collection { Collection }
 import ./conflict { Access, Clash, Mode, clash }
-import ./escrow { Share, added_by, gain_of, known_by, needs_copy }
+import ./escrow { added_by, gain_of, known_by, needs_copy }
+import ./outlook { Outlook }
 import ./stake { Lock, Stake, is_in_force, modes_of }
 import ./stakes { Stakes }
 
@@ -272,14 +273,6 @@ fn one_for_each_holder(take blockers: List<Blocker>) -> List<Blocker> {
   blockers
 }
 
-// All that decides whether an access waits for a holder, apart from that holder's own locks.
-pub data Outlook {
-  // The copies that would be left whoever aborts, or none if that's enough for every holder.
-  scarce_copies: Int?,
-  is_asker_short: Bool,
-  is_next_the_same: Bool,  // in a queue
-}
-
 pub fn Locks.outlook(self, asker: Str, access: Access, target: Collection) -> Outlook {
   claim result.is_asker_short == @would_be_short(asker, asker, access, target)
   claim every holder: Text {
@@ -300,20 +293,8 @@ pub fn Locks.outlook(self, asker: Str, access: Access, target: Collection) -> Ou
   }
 
   match @stakes_by_item.get(access.item) {
-    some(stakes) => outlook_in(stakes, asker, access, target)
-    none => outlook_in(Stakes(), asker, access, target)
-  }
-}
-
-fn outlook_in(stakes: Stakes, asker: Str, access: Access, target: Collection) -> Outlook {
-  share_before = stakes.by_holder.get(asker)?.share else Share {}
-  share = share_before.after(access.mode)
-  copies = target.tally.count(access.item) + share.added - share_before.added
-  at_risk = stakes.at_risk + share.at_risk() - share_before.at_risk()
-  Outlook {
-    scarce_copies: if copies - at_risk < stakes.most_needed { copies - at_risk } else { none },
-    is_asker_short: not share.is_covered(copies, at_risk),
-    is_next_the_same: target.order.get(1) == access.item,
+    some(stakes) => Outlook(stakes, asker, access, target)
+    none => Outlook(Stakes(), asker, access, target)
   }
 }
 
@@ -374,13 +355,13 @@ fn may_block(stakes: Stakes, asked: Mode, outlook: Outlook) -> Bool {
   }
 
   outlook.scarce_copies is not none or Mode.all.any(mode => {
-    stakes.has_lock(mode) and binding_clash(mode, asked, outlook, has_added: true) is not none
+    stakes.has_lock(mode) and outlook.binding_clash(mode, asked, has_added: true) is not none
   })
 }
 
 fn blocker_in(holder: Str, stake: Stake, access: Access, outlook: Outlook) -> Blocker? {
   claim (result is not none)
-    == ((stake.share.known > 0 and is_short(stake.share, outlook))
+    == ((stake.share.known > 0 and not outlook.covers(stake.share))
       or has_binding_lock(
         stake.history, access.mode, outlook.is_asker_short, outlook.is_next_the_same,
       ))
@@ -388,37 +369,20 @@ fn blocker_in(holder: Str, stake: Stake, access: Access, outlook: Outlook) -> Bl
     blocker.holder == holder and is_among(blocker, stake.history, access.mode, true)
   }
 
-  if stake.witness is some(witness) and is_short(stake.share, outlook) {
+  if stake.witness is some(witness) and not outlook.covers(stake.share) {
     found = clash(witness.mode, access.mode, is_same_item: true)
       else panic("only a removal can leave another transaction short")
     return Blocker { holder, step: witness.step, clash: found }
   }
 
   for lock in reverse stake.locks {
-    if binding_clash(lock.mode, access.mode, outlook, has_added: stake.share.added > 0)
+    if outlook.binding_clash(lock.mode, access.mode, has_added: stake.share.added > 0)
         is some(found) {
       return Blocker { holder, step: lock.step, clash: found }
     }
   }
 
   none
-}
-
-fn is_short(share: Share, outlook: Outlook) -> Bool {
-  outlook.scarce_copies is some(copies) and copies + share.at_risk() < share.known
-}
-
-// Returns how a covered holder's lock on the access's item clashes, unless a spare copy helps.
-fn binding_clash(held: Mode, asked: Mode, outlook: Outlook, has_added: Bool) -> Clash? {
-  found = try clash(held, asked, is_same_item: true)
-  is_binding = match found {
-    :size | :presence | :copies | :order | :front | :emptiness => true
-    :added_copy => outlook.is_asker_short and has_added
-    :seen_copy => false
-    :seen_front => not outlook.is_next_the_same
-  }
-
-  if is_binding { found } else { none }
 }
 
 fn Locks.on_other_items(self, asker: Str, access: Access) -> List<Blocker> {

@@ -56,7 +56,7 @@ pub fn Stakes.add(edit self, holder: Str, lock: Lock) {
   stake.add(lock)
   @at_risk += stake.share.at_risk()
   count_locks(edit @lock_counts, stake, 1)
-  @most_needed = max(@most_needed, stake.share.known - stake.share.at_risk())
+  @most_needed = max(@most_needed, stake.share.safe_copies_needed())
 }
 
 pub fn Stakes.remove(edit self, holder: Str) {
