@@ -26,7 +26,7 @@ fn Eager.attempt(edit self, name: Str, request: Request) -> Bool {
   target = copy @database.collections[request.collection]
   step = Step { request, answer: target.answer(request.operation) }
   access = access_of(target.kind, request.operation, step.answer)
-  blockers = @locks.get_or_insert(request.collection, Locks()).blockers(name, access, target)
+  blockers = @locks.get_or_insert(request.collection, Locks()).judge_all(name, access, target)
   if not blockers.is_empty() {
     @wait(name, step, blockers)
     return false

@@ -184,7 +184,7 @@ fn Engine.judge(self, name: Str, request: Request) -> Judgment {
   target = @database.collections[request.collection]
   answer = target.answer(request.operation)
   access = access_of(target.kind, request.operation, answer)
-  blockers = @locks.get(request.collection)?.blockers(name, access, target) else []
+  blockers = @locks.get(request.collection)?.judge_all(name, access, target) else []
   Judgment { answer, access, blockers }
 }
 

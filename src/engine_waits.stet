@@ -117,7 +117,7 @@ fn Engine.judge_movers(self, woken: Woken, wait: Wait) -> Amendment? {
 
   var movers = moves.sorted()
   movers.dedup()
-  blockers = movers.filter_map(mover => locks.blocker(woken.name, mover, access, target))
+  blockers = movers.filter_map(mover => locks.judge_one(woken.name, mover, access, target))
 
   // A blocker at the front of a queue hides any other.
   if blockers.any(blocker => blocker.clash is :front or wait.clashes.are_for_front()) {

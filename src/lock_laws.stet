@@ -80,7 +80,7 @@ pub fn running_keeps_it_safe(
 
   var changed = copy start, granted = copy table
   access = access_of(start.kind, operation, perform(edit changed, operation))
-  if not table.blockers(asker, access, start).is_empty() { return proof_only(true) }
+  if not table.judge_all(asker, access, start).is_empty() { return proof_only(true) }
 
   granted.acquire(asker, access, step)
   spec gain = if item == access.item { gain_of(access.mode) } else { 0 }
@@ -199,7 +199,7 @@ pub proof fn outright_clash_always_waits(
   require clash(lock.mode, access.mode, item == access.item)
     is some(:size | :presence | :copies | :order | :front | :emptiness)
 
-  claim if table.blockers(asker, access, target) returns blockers { not blockers.is_empty() }
+  claim if table.judge_all(asker, access, target) returns blockers { not blockers.is_empty() }
 
   prove is_in_force(table.history(holder, item), lock.mode)
     or (lock.mode is :saw_first and is_in_force(table.history(holder, item), :took))

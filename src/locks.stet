@@ -173,7 +173,7 @@ pub fn Locks.any_holder(self) -> Text? {
 
 // Returns one blocker for each transaction that `asker` has to wait for, and prefers one on the
 // same item. `target` is the collection as it is before the access.
-pub fn Locks.blockers(self, asker: Str, access: Access, target: Collection) -> List<Blocker> {
+pub fn Locks.judge_all(self, asker: Str, access: Access, target: Collection) -> List<Blocker> {
   // Each blocker is an unfinished operation that clashes in the way that it says, and whose holder
   // has to be waited for.
   claim every blocker in result {
@@ -194,17 +194,17 @@ pub fn Locks.blockers(self, asker: Str, access: Access, target: Collection) -> L
     }
   }
 
-  on_other_items = @on_other_items(asker, access)
+  elsewhere = @judge_all_elsewhere(asker, access)
 
   // While the front of a queue is in doubt, the access may turn out to be of another item.
-  at_front = on_other_items.filter(blocker => blocker.clash is :front)
+  at_front = elsewhere.filter(blocker => blocker.clash is :front)
   if not at_front.is_empty() { return at_front }
 
-  one_for_each_holder(@on_same_item(asker, access, target) + on_other_items)
+  one_for_each_holder(@judge_all_on_item(asker, access, target) + elsewhere)
 }
 
-// Judges one holder as `blockers` does, whether or not others are at the front of a queue.
-pub fn Locks.blocker(
+// Judges one holder as `judge_all` does, whether or not others are at the front of a queue.
+pub fn Locks.judge_one(
   self,
   asker: Str,
   holder: Str,
@@ -216,15 +216,15 @@ pub fn Locks.blocker(
 
   if holder == asker { return none }
 
-  elsewhere = @blocker_elsewhere(holder, access)
+  elsewhere = @judge_one_elsewhere(holder, access)
   if elsewhere?.clash == :front { return elsewhere }
 
   stakes = @stakes_by_item.get(access.item) else return elsewhere
   stake = stakes.by_holder.get(holder) else return elsewhere
-  blocker_in(holder, stake, access, @outlook(asker, access, target)) else elsewhere
+  judge_stake(holder, stake, access, @outlook(asker, access, target)) else elsewhere
 }
 
-fn Locks.blocker_elsewhere(self, holder: Str, access: Access) -> Blocker? {
+fn Locks.judge_one_elsewhere(self, holder: Str, access: Access) -> Blocker? {
   claim (result is not none) == @conflicts_elsewhere(holder, access)
   claim if result is some(blocker) { blocker.holder == holder and @is_real(blocker, access) }
 
@@ -245,10 +245,9 @@ fn Locks.blocker_elsewhere(self, holder: Str, access: Access) -> Blocker? {
     }
 
     found = clash(mode, access.mode, is_same_item: false) else continue
-    other = holders.get(holder)?.first_where(sample => sample.item != access.item) else continue
-    if elsewhere is none or found is :front {
-      elsewhere = Blocker { holder, step: other.step, clash: found }
-    }
+    samples = holders.get(holder) else continue
+    in_mode = judge_samples(holder, samples, access.item, found) else continue
+    if elsewhere is none or found is :front { elsewhere = in_mode }
   }
 
   elsewhere
@@ -298,7 +297,7 @@ pub fn Locks.outlook(self, asker: Str, access: Access, target: Collection) -> Ou
   }
 }
 
-fn Locks.on_same_item(self, asker: Str, access: Access, target: Collection) -> List<Blocker> {
+fn Locks.judge_all_on_item(self, asker: Str, access: Access, target: Collection) -> List<Blocker> {
   claim every blocker in result {
     blocker.holder != asker
       and @is_real(blocker, access)
@@ -332,7 +331,7 @@ fn Locks.on_same_item(self, asker: Str, access: Access, target: Collection) -> L
     }
 
     if holder == asker { continue }
-    found = blocker_in(holder, stake, access, outlook)
+    found = judge_stake(holder, stake, access, outlook)
     prove stake.holder == holder and stake.history == @history(holder, access.item)
     prove (found is not none) == @conflicts_on_item(asker, holder, access, target)
     if found is some(blocker) { blockers.push(blocker) }
@@ -359,7 +358,8 @@ fn may_block(stakes: Stakes, asked: Mode, outlook: Outlook) -> Bool {
   })
 }
 
-fn blocker_in(holder: Str, stake: Stake, access: Access, outlook: Outlook) -> Blocker? {
+// Judges a holder's locks on the access's own item.
+fn judge_stake(holder: Str, stake: Stake, access: Access, outlook: Outlook) -> Blocker? {
   claim (result is not none)
     == ((stake.share.known > 0 and not outlook.covers(stake.share))
       or has_binding_lock(
@@ -385,7 +385,14 @@ fn blocker_in(holder: Str, stake: Stake, access: Access, outlook: Outlook) -> Bl
   none
 }
 
-fn Locks.on_other_items(self, asker: Str, access: Access) -> List<Blocker> {
+// Judges a holder's locks in one mode, which clash in the way that was found unless they're on
+// `item`.
+fn judge_samples(holder: Str, samples: [Sample], item: Str, found: Clash) -> Blocker? {
+  other = try samples.first_where(sample => sample.item != item)
+  Blocker { holder, step: other.step, clash: found }
+}
+
+fn Locks.judge_all_elsewhere(self, asker: Str, access: Access) -> List<Blocker> {
   claim every blocker in result {
     blocker.holder != asker
       and @is_real(blocker, access)
@@ -419,13 +426,13 @@ fn Locks.on_other_items(self, asker: Str, access: Access) -> List<Blocker> {
 
     found = clash(mode, access.mode, is_same_item: false) else continue
     if @sole_items.get(mode) == access.item { continue }
-    blockers.append(sampled_blockers(holders, asker, access.item, found))
+    blockers.append(judge_all_in_mode(holders, asker, access.item, found))
   }
 
   blockers
 }
 
-fn sampled_blockers(
+fn judge_all_in_mode(
   holders: Map<Text, List<Sample>>,
   asker: Str,
   item: Str,
@@ -446,9 +453,9 @@ fn sampled_blockers(
 
   var blockers = List<Blocker>()
   for holder, samples in holders {
-    if holder != asker and samples.first_where(sample => sample.item != item) is some(other) {
-      blockers.push(Blocker { holder, step: other.step, clash: found })
-    }
+    if holder == asker { continue }
+    in_mode = judge_samples(holder, samples, item, found) else continue
+    blockers.push(in_mode)
   }
 
   blockers

@@ -18,7 +18,7 @@ fn locked(held: [(Str, Mode, Str)]) -> Locks {
 }
 
 fn Locks.waits(self, mode: Mode, item: Str, target: Collection) -> Text {
-  blockers = @blockers("me", Access { mode, item }, target)
+  blockers = @judge_all("me", Access { mode, item }, target)
   blockers.map(blocker => "{blocker.holder} {blocker.step} {blocker.clash.name}").join(", ")
 }
 

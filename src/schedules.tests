@@ -181,7 +181,7 @@ fn Referee.holders_now(self, name: Str) -> List<Text> {
 
   target = state.collections[collection].collection()
   asked = access_of(target.kind, waiter.request.operation, state.run(waiter.request))
-  holders = locks.blockers(name, asked, target).map(blocker => copy blocker.holder)
+  holders = locks.judge_all(name, asked, target).map(blocker => copy blocker.holder)
   for holder in holders {
     expect waiter.reasons.get(holder) is some(told)
       and @accesses(holder, collection)
