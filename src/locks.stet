@@ -1,6 +1,6 @@
 // The locks that unfinished transactions hold on one collection. They're indexed so that the cost
 // of judging an operation doesn't grow with the number of items that are locked.
-part locks_terms
+part locks_judging, locks_judge_all, locks_judge_one, locks_terms
 
 import ./collection { Collection }
 import ./conflict { Access, Clash, Mode, clash }
@@ -8,9 +8,6 @@ import ./escrow { added_by, gain_of, known_by, needs_copy }
 import ./outlook { Outlook }
 import ./stake { Lock, Stake, is_in_force, modes_of }
 import ./stakes { Stakes }
-
-// An unfinished operation that another has to wait for. `step` is its place in its transaction.
-pub data Blocker { holder: Text, step: Size, clash: Clash }
 
 data Held { holder: Text, item: Text, lock: Lock }
 
@@ -169,294 +166,4 @@ pub fn Locks.any_holder(self) -> Text? {
   }
 
   if @items_by_holder.is_empty() { none } else { @items_by_holder.key_at(0) }
-}
-
-// Returns one blocker for each transaction that `asker` has to wait for, and prefers one on the
-// same item. `target` is the collection as it is before the access.
-pub fn Locks.judge_all(self, asker: Str, access: Access, target: Collection) -> List<Blocker> {
-  // Each blocker is an unfinished operation that clashes in the way that it says, and whose holder
-  // has to be waited for.
-  claim every blocker in result {
-    @is_real(blocker, access) and @must_wait(asker, blocker.holder, access, target)
-  }
-
-  // Nobody who has to be waited for is left out, unless the wait is for the front of a queue.
-  claim every holder: Text {
-    if @must_wait(asker, holder, access, target) {
-      any blocker in result { blocker.holder == holder or blocker.clash is :front }
-    }
-  }
-
-  // Such a wait names everyone who took another item.
-  claim every holder: Text {
-    if holder != asker and @is_ahead_of(holder, access) {
-      any blocker in result { blocker.holder == holder and blocker.clash is :front }
-    }
-  }
-
-  elsewhere = @judge_all_elsewhere(asker, access)
-
-  // While the front of a queue is in doubt, the access may turn out to be of another item.
-  at_front = elsewhere.filter(blocker => blocker.clash is :front)
-  if not at_front.is_empty() { return at_front }
-
-  one_for_each_holder(@judge_all_on_item(asker, access, target) + elsewhere)
-}
-
-// Judges one holder as `judge_all` does, whether or not others are at the front of a queue.
-pub fn Locks.judge_one(
-  self,
-  asker: Str,
-  holder: Str,
-  access: Access,
-  target: Collection,
-) -> Blocker? {
-  claim (result is not none) == @must_wait(asker, holder, access, target)
-  claim if result is some(blocker) { blocker.holder == holder and @is_real(blocker, access) }
-
-  if holder == asker { return none }
-
-  elsewhere = @judge_one_elsewhere(holder, access)
-  if elsewhere?.clash == :front { return elsewhere }
-
-  stakes = @stakes_by_item.get(access.item) else return elsewhere
-  stake = stakes.by_holder.get(holder) else return elsewhere
-  judge_stake(holder, stake, access, @outlook(asker, access, target)) else elsewhere
-}
-
-fn Locks.judge_one_elsewhere(self, holder: Str, access: Access) -> Blocker? {
-  claim (result is not none) == @conflicts_elsewhere(holder, access)
-  claim if result is some(blocker) { blocker.holder == holder and @is_real(blocker, access) }
-
-  var elsewhere: Blocker? = none
-  for mode, holders in @samples {
-    invariant if elsewhere is some(blocker) {
-      blocker.holder == holder
-        and @is_real(blocker, access)
-        and @conflicts_elsewhere(holder, access)
-    }
-
-    invariant every done: Mode {
-      if not _rest.has(done)
-          and clash(done, access.mode, false) is not none
-          and any sample in @samples_of(holder, done) { sample.item != access.item } {
-        elsewhere is not none
-      }
-    }
-
-    found = clash(mode, access.mode, is_same_item: false) else continue
-    samples = holders.get(holder) else continue
-    in_mode = judge_samples(holder, samples, access.item, found) else continue
-    if elsewhere is none or found is :front { elsewhere = in_mode }
-  }
-
-  elsewhere
-}
-
-// Where a holder that has taken from the queue comes, among the blockers of a wait for its front.
-pub fn Locks.place_at_front(self, holder: Str) -> Int {
-  @samples[:took].position(holder) else panic("a holder at the front has taken nothing")
-}
-
-fn one_for_each_holder(take blockers: List<Blocker>) -> List<Blocker> {
-  claim every kept in result {
-    any blocker in old blockers { blocker == kept }
-  }
-
-  claim every blocker in old blockers {
-    any kept in result { kept.holder == blocker.holder }
-  }
-
-  blockers.sort_by(blocker => blocker.holder[..])
-  blockers.dedup_by(blocker => blocker.holder[..])
-  blockers
-}
-
-pub fn Locks.outlook(self, asker: Str, access: Access, target: Collection) -> Outlook {
-  claim result.is_asker_short == @would_be_short(asker, asker, access, target)
-  claim every holder: Text {
-    if holder != asker and @known(holder, access.item) > 0 {
-      @would_be_short(holder, asker, access, target)
-        == (result.scarce_copies is some(copies)
-          and copies + max(@added(holder, access.item), 0) < @known(holder, access.item))
-    }
-  }
-
-  prove every holder: Text {
-    if @known(holder, access.item) > 0 {
-      @stakes_by_item.get(access.item) is some(stakes)
-        and stakes.by_holder.get(holder) is some(stake)
-        and stake.history == @history(holder, access.item)
-        and @known(holder, access.item) - max(@added(holder, access.item), 0) <= stakes.most_needed
-    }
-  }
-
-  match @stakes_by_item.get(access.item) {
-    some(stakes) => Outlook(stakes, asker, access, target)
-    none => Outlook(Stakes(), asker, access, target)
-  }
-}
-
-fn Locks.judge_all_on_item(self, asker: Str, access: Access, target: Collection) -> List<Blocker> {
-  claim every blocker in result {
-    blocker.holder != asker
-      and @is_real(blocker, access)
-      and @conflicts_on_item(asker, blocker.holder, access, target)
-  }
-
-  claim every holder: Text {
-    if holder != asker and @conflicts_on_item(asker, holder, access, target) {
-      any blocker in result { blocker.holder == holder }
-    }
-  }
-
-  stakes = @stakes_by_item.get(access.item) else return []
-
-  outlook = @outlook(asker, access, target)
-  prove every holder: Text { stakes.history(holder) == @history(holder, access.item) }
-  if not may_block(stakes, access.mode, outlook) { return [] }
-
-  var blockers = List<Blocker>()
-  for holder, stake in stakes.by_holder {
-    invariant every blocker in blockers {
-      blocker.holder != asker
-        and @is_real(blocker, access)
-        and @conflicts_on_item(asker, blocker.holder, access, target)
-    }
-
-    invariant every done: Text {
-      if not _rest.has(done) and done != asker and @conflicts_on_item(asker, done, access, target) {
-        any blocker in blockers { blocker.holder == done }
-      }
-    }
-
-    if holder == asker { continue }
-    found = judge_stake(holder, stake, access, outlook)
-    prove stake.holder == holder and stake.history == @history(holder, access.item)
-    prove (found is not none) == @conflicts_on_item(asker, holder, access, target)
-    if found is some(blocker) { blockers.push(blocker) }
-  }
-
-  blockers
-}
-
-// Returns false if the totals alone show that none of the stakes is in the way.
-fn may_block(stakes: Stakes, asked: Mode, outlook: Outlook) -> Bool {
-  claim every holder: Text {
-    if has_binding_lock(
-      stakes.history(holder),
-      asked,
-      outlook.is_asker_short,
-      outlook.is_next_the_same,
-    ) {
-      result
-    }
-  }
-
-  outlook.scarce_copies is not none or Mode.all.any(mode => {
-    stakes.has_lock(mode) and outlook.binding_clash(mode, asked, has_added: true) is not none
-  })
-}
-
-// Judges a holder's locks on the access's own item.
-fn judge_stake(holder: Str, stake: Stake, access: Access, outlook: Outlook) -> Blocker? {
-  claim (result is not none)
-    == ((stake.share.known > 0 and not outlook.covers(stake.share))
-      or has_binding_lock(
-        stake.history, access.mode, outlook.is_asker_short, outlook.is_next_the_same,
-      ))
-  claim if result is some(blocker) {
-    blocker.holder == holder and is_among(blocker, stake.history, access.mode, true)
-  }
-
-  if stake.witness is some(witness) and not outlook.covers(stake.share) {
-    found = clash(witness.mode, access.mode, is_same_item: true)
-      else panic("only a removal can leave another transaction short")
-    return Blocker { holder, step: witness.step, clash: found }
-  }
-
-  for lock in reverse stake.locks {
-    if outlook.binding_clash(lock.mode, access.mode, has_added: stake.share.added > 0)
-        is some(found) {
-      return Blocker { holder, step: lock.step, clash: found }
-    }
-  }
-
-  none
-}
-
-// Judges a holder's locks in one mode, which clash in the way that was found unless they're on
-// `item`.
-fn judge_samples(holder: Str, samples: [Sample], item: Str, found: Clash) -> Blocker? {
-  other = try samples.first_where(sample => sample.item != item)
-  Blocker { holder, step: other.step, clash: found }
-}
-
-fn Locks.judge_all_elsewhere(self, asker: Str, access: Access) -> List<Blocker> {
-  claim every blocker in result {
-    blocker.holder != asker
-      and @is_real(blocker, access)
-      and @conflicts_elsewhere(blocker.holder, access)
-  }
-
-  claim every holder: Text {
-    if holder != asker and @conflicts_elsewhere(holder, access) {
-      any blocker in result { blocker.holder == holder }
-    }
-  }
-
-  claim every holder: Text {
-    if holder != asker and @is_ahead_of(holder, access) {
-      any blocker in result { blocker.holder == holder and blocker.clash is :front }
-    }
-  }
-
-  var blockers = List<Blocker>()
-  for mode, holders in @samples {
-    invariant every holder: Text {
-      every done: Mode {
-        if holder != asker
-            and not _rest.has(done)
-            and clash(done, access.mode, false) is some(way)
-            and any sample in @samples_of(holder, done) { sample.item != access.item } {
-          any blocker in blockers { blocker.holder == holder and blocker.clash == way }
-        }
-      }
-    }
-
-    found = clash(mode, access.mode, is_same_item: false) else continue
-    if @sole_items.get(mode) == access.item { continue }
-    blockers.append(judge_all_in_mode(holders, asker, access.item, found))
-  }
-
-  blockers
-}
-
-fn judge_all_in_mode(
-  holders: Map<Text, List<Sample>>,
-  asker: Str,
-  item: Str,
-  found: Clash,
-) -> List<Blocker> {
-  claim every blocker in result {
-    blocker.holder != asker
-      and blocker.clash == found
-      and holders.get(blocker.holder) is some(samples)
-      and any sample in samples { sample.item != item and sample.step == blocker.step }
-  }
-
-  claim every holder, samples in holders {
-    if holder != asker and any sample in samples { sample.item != item } {
-      any blocker in result { blocker.holder == holder }
-    }
-  }
-
-  var blockers = List<Blocker>()
-  for holder, samples in holders {
-    if holder == asker { continue }
-    in_mode = judge_samples(holder, samples, item, found) else continue
-    blockers.push(in_mode)
-  }
-
-  blockers
 }
