@@ -128,13 +128,14 @@ pub fn Engine.begin(edit self, name: Str) {
 }
 
 // Answers the request, or leaves the transaction waiting until some later call lets it through.
-pub fn Engine.perform(edit self, name: Str, request: Request) {
+pub fn Engine.perform(edit self, name: Str, take request: Request) {
   require @is_unfinished(name), not @is_waiting(name)
   require @database.collections.get(request.collection) is some(target)
     and supports(target.kind, request.operation.verb)
 
+  collection = copy request.collection
   @run_or_wait(name, request)
-  @unsettle(request.collection)
+  @unsettle(collection)
   @settle()
 }
 

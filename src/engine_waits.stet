@@ -127,13 +127,16 @@ fn Engine.judge_movers(self, woken: Woken, wait: Wait) -> Amendment? {
   Amendment { answer, movers, blockers }
 }
 
-fn Engine.note_suspect(edit self, name: Str, news: [Blocker], reported: Clashes) {
+fn Engine.note_suspect(edit self, name: Str, take news: List<Blocker>, reported: Clashes) {
   for blocker in news { @transactions[blocker.holder].was_awaited = true }
   if not @transactions[name].was_awaited { return }
 
   // A new reason to wait for the same holder closes no cycle.
-  var holders = news.map(blocker => copy blocker.holder)
-  holders.retain(holder => not reported.has_holder(holder))
+  var holders = List<Text>()
+  for blocker in take news {
+    if not reported.has_holder(blocker.holder) { holders.push(blocker.holder) }
+  }
+
   @suspects.push(Suspect { name, holders })
 }
 

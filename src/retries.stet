@@ -1,5 +1,5 @@
 // What a deadlock's victim needs to start over: its lines, its retries, and whom it's held for.
-import ./mentions { Mentions }
+import ./kept_lines { KeptLines }
 import ./script { Line, RetryLimit }
 
 // Retry `number` of at most `limit`.
@@ -8,68 +8,57 @@ pub data Retry { number: Int, limit: RetryLimit }
 data Plan {
   limit: RetryLimit,
   used: Int = 0,
-  lines: List<Line> = [],  // those that the latest try has reached, if another may follow it
   furthest_line: Int = 0,  // the number of the last that any try has reached
   is_held: Bool = false,   // from a deadlock until the next try starts
 }
 
 pub type Retries {
-  plans: Map<Text, Plan> = Map(),  // of the unfinished transactions that began with retries
+  // Of the unfinished transactions that began with retries. Each has the lines that its latest try
+  // has reached, if another may follow it.
+  plans: KeptLines<Plan> = KeptLines(),
   victims_by_other: Map<Text, List<Text>> = Map(),  // in the order of their aborts
-  freed: Deque<Text> = Deque(),  // victims that only await their turn
-  mentions: Mentions = Mentions(),  // in the plans' lines
+  freed: Deque<Text> = Deque(),                     // victims that only await their turn
 }
 
 pub fn Retries.new() -> Retries { Retries {} }
 
-pub fn Retries.allow(edit self, name: Str, limit: RetryLimit) { @plans[name] = Plan { limit } }
-
-pub fn Retries.forget(edit self, name: Str) {
-  plan = @plans.swap_remove(name) else return
-  for line in plan.lines { @mentions.remove(name, line) }
+pub fn Retries.allow(edit self, name: Str, take limit: RetryLimit) {
+  @plans.begin(name, Plan { limit })
 }
+
+pub fn Retries.forget(edit self, name: Str) { @plans.forget(name) }
 
 // Returns one of the transactions whose retry would come to a line that names the collection.
-pub fn Retries.later_user_of(edit self, collection: Str) -> Text? {
-  if not @mentions.is_counting {
-    @mentions.start_counting()
-    for name, plan in @plans {
-      for line in plan.lines { @mentions.add(name, line) }
-    }
-  }
+pub fn Retries.user_of(edit self, collection: Str) -> Text? { @plans.user_of(collection) }
 
-  @mentions.client_for(collection)
-}
-
-pub fn Retries.is_held(self, name: Str) -> Bool { @plans.get(name) is some(plan) and plan.is_held }
+pub fn Retries.is_held(self, name: Str) -> Bool { @plans.note(name) is some(plan) and plan.is_held }
 
 pub fn Retries.has_reached(self, name: Str, line: Line) -> Bool {
-  line.number <= @plans[name].furthest_line
+  plan = @plans.note(name) else panic("a victim has no plan")
+  line.number <= plan.furthest_line
 }
 
 pub fn Retries.reach(edit self, name: Str, line: Line) {
-  edit plan = @plans.get(name) else return
+  edit plan = @plans.note(name) else return
   plan.furthest_line = max(plan.furthest_line, line.number)
-  if plan.used < plan.limit.count {
-    plan.lines.push(line)
-    @mentions.add(name, line)
-  }
+  if plan.used < plan.limit.count { @plans.push_back(name, line) }
 }
 
 // Holds a victim until the other's present try ends, or returns none if it has no retries left.
 pub fn Retries.hold(edit self, victim: Str, other: Str) -> Retry? {
   // A victim is retried just when it has a retry left, and that uses one up.
   claim (result is not none)
-    == ((old @plans).get(victim) is some(plan) and plan.used < plan.limit.count)
+    == ((old @plans).note(victim) is some(plan) and plan.used < plan.limit.count)
   claim match result {
-    some(retry) => retry.number == (old @plans)[victim].used + 1
-      and @plans[victim].used == retry.number
+    some(retry) => (old @plans).note(victim) is some(plan)
+      and retry.number == plan.used + 1
+      and @plans.note(victim)?.used == retry.number
       and @is_held(victim)
       and @victims_by_other.get(other)?.last() == victim
     none => identical(self, old self)
   }
 
-  edit plan = @plans.get(victim) else return none
+  edit plan = @plans.note(victim) else return none
   if plan.used >= plan.limit.count { return none }
 
   plan.used += 1
@@ -84,11 +73,10 @@ pub fn Retries.free_victims_of(edit self, other: Str) {
 }
 
 // Returns the next victim to start over, and the lines that it has to run again.
-pub fn Retries.start_next(edit self) -> (Text, List<Line>)? {
+pub fn Retries.start_next(edit self) -> (Text, Deque<Line>)? {
   victim = try @freed.pop_front()
-  edit plan = @plans[victim]
+  edit plan = @plans.note(victim) else panic("a victim has no plan")
   plan.is_held = false
-  lines = replace(edit plan.lines, [])
-  for line in lines { @mentions.remove(victim, line) }
+  lines = @plans.take_lines(victim)
   (victim, lines)
 }

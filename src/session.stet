@@ -3,7 +3,7 @@
 import ./answers { Answers }
 import ./database { Database, Record }
 import ./engine { AbortCause, Engine, Request }
-import ./mentions { Mentions }
+import ./kept_lines { KeptLines }
 import ./names { Names }
 import ./operation { Kind, supports }
 import ./report
@@ -22,9 +22,8 @@ pub type Session {
   begun: Map<Text, Names> = Map(),
   answers: Map<Text, Answers> = Map(),  // of each unfinished try that has named any
   retries: Retries = Retries(),
-  backlogs: Map<Text, Deque<Line>> = Map(),
-  mentions: Mentions = Mentions(),  // in the backlogs
-  ready: Deque<Text> = Deque(),     // clients that may be able to go on with their backlogs
+  backlogs: KeptLines<()> = KeptLines(),  // the lines that are held back
+  ready: Deque<Text> = Deque(),           // clients that may be able to go on with their backlogs
   pub readonly output: Text = "",
 }
 
@@ -64,18 +63,7 @@ fn Session.reason_to_keep(edit self, collection: Str) -> KeepReason? {
   if not @engine.database.collections[collection].is_empty() { return :not_empty }
   if @engine.user_of(collection) is some(name) { return :used_by(name) }
 
-  :needed_by(try (@held_back_user_of(collection) else @retries.later_user_of(collection)))
-}
-
-fn Session.held_back_user_of(edit self, collection: Str) -> Text? {
-  if not @mentions.is_counting {
-    @mentions.start_counting()
-    for name, backlog in @backlogs {
-      for line in backlog { @mentions.add(name, line) }
-    }
-  }
-
-  @mentions.client_for(collection)
+  :needed_by(try (@backlogs.user_of(collection) else @retries.user_of(collection)))
 }
 
 // Fails with a ScriptError, and does nothing, if the command makes no sense here. Otherwise the
@@ -85,19 +73,14 @@ pub fn Session.submit(edit self, line_number: Int, name: Str, take command: Comm
   line = Line { number: line_number, command }
 
   // Between lines, only a client that's stopped has a backlog.
-  if @is_stopped(name) {
-    @mentions.add(name, line)
-    return @backlogs.get_or_insert(name, Deque()).push_back(line)
-  }
-
-  @run(name, line)
+  if @is_stopped(name) { @backlogs.push_back(name, line) } else { @run(name, line) }
 }
 
 // Does the next piece of what a submitted line has set off, which runs one line at most. Returns
 // false if there's none left.
 pub fn Session.advance(edit self) -> Bool {
   if @ready.pop_front() is some(name) {
-    if @next_held_back(name) is some(line) {
+    if not @is_stopped(name) and @backlogs.pop_front(name) is some(line) {
       @run(name, line)
       @ready.push_front(name)  // It goes as far as it can before the next client does.
     }
@@ -114,15 +97,17 @@ pub fn Session.advance(edit self) -> Bool {
 
 // Ends the script, which aborts whatever it left unfinished.
 pub fn Session.finish(edit self) {
-  for name, edit backlog in @backlogs {
-    if @retries.is_held(name) { backlog.retain(line => not @retries.has_reached(name, line)) }
+  var backlogs = @backlogs.take_all()
+  for name, edit backlog in backlogs {
+    if @retries.is_held(name) {
+      backlog.lines.retain(line => not @retries.has_reached(name, line))
+    }
   }
 
   @engine.abort_all()
   @report_events()
-  @mentions = Mentions()
-  for name, backlog in replace(edit @backlogs, Map()) {
-    for line in backlog { @skip(name, line.command) }
+  for name, backlog in backlogs {
+    for line in backlog.lines { @skip(name, line.command) }
   }
 }
 
@@ -153,17 +138,7 @@ fn Session.is_stopped(self, name: Str) -> Bool {
   @engine.is_waiting(name) or @retries.is_held(name)
 }
 
-fn Session.next_held_back(edit self, name: Str) -> Line? {
-  if @is_stopped(name) { return none }
-
-  edit backlog = @backlogs.get(name) else return none
-  line = backlog.pop_front() else panic("an empty backlog was kept")
-  if backlog.is_empty() { @backlogs.swap_remove(name) }
-  @mentions.remove(name, line)
-  line
-}
-
-fn Session.run(edit self, name: Str, line: Line) {
+fn Session.run(edit self, name: Str, take line: Line) {
   @retries.reach(name, line)
   match line.command {
     :begin(limit) => {
@@ -186,15 +161,13 @@ fn Session.run(edit self, name: Str, line: Line) {
   @report_events()
 }
 
-fn Session.start_over(edit self, name: Str, take lines: List<Line>) {
+fn Session.start_over(edit self, name: Str, take lines: Deque<Line>) {
   @output.add("{quote(name)}: retrying\n")
-  for line in lines { @mentions.add(name, line) }
-  edit backlog = @backlogs.get_or_insert(name, Deque())
-  while lines.pop() is some(line) { backlog.push_front(line) }
+  @backlogs.prepend(name, lines)
   @ready.push_back(name)
 }
 
-fn Session.perform(edit self, name: Str, line_number: Int, call: Call) {
+fn Session.perform(edit self, name: Str, line_number: Int, take call: Call) {
   resolved = match @answers.get(name) {
     some(answers) => answers.resolve(call)
     none => Answers().resolve(call)
