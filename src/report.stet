@@ -5,10 +5,9 @@ import ./conflict { Clash }
 import ./database { Database, Record, Undo }
 import ./engine { AbortCause, Event, Request }
 import ./log_format { Contents }
-import ./operation { Answer, Operation }
+import ./operation { Answer, Kind, Operation }
 import ./retries { Retry }
 import ./script { Call, Command, Condition, quote }
-import ./session { KeepReason }
 import ./store { Recovery }
 
 pub fn add_event(edit output: Text, event: Event) {
@@ -34,12 +33,42 @@ pub fn add_event(edit output: Text, event: Event) {
   }
 }
 
-pub fn retry_line(retry: Retry, other: Str) -> Text {
-  digits = retry.limit.digits
-  "  will retry ({retry.number} of {digits[digits.skip(0, "0")..]}) after {quote(other)}\n"
+pub fn add_skipped(edit output: Text, name: Str, command: Command) {
+  output.add("{quote(name)}: {command_text(command)} skipped\n")
 }
 
-pub fn keep_text(reason: KeepReason) -> Text {
+pub fn add_will_retry(edit output: Text, retry: Retry, other: Str) {
+  digits = retry.limit.digits
+  limit = digits[digits.skip(0, "0")..]
+  output.add("  will retry ({retry.number} of {limit}) after {quote(other)}\n")
+}
+
+pub fn add_retrying(edit output: Text, name: Str) { output.add("{quote(name)}: retrying\n") }
+
+pub fn add_created(edit output: Text, collection: Str, kind: Kind) {
+  output.add("created {kind.name} {quote(collection)}\n")
+}
+
+pub fn add_existing(edit output: Text, collection: Str, kind: Kind) {
+  output.add("{kind.name} {quote(collection)} exists\n")
+}
+
+pub fn add_dropped(edit output: Text, collection: Str, kind: Kind) {
+  output.add("dropped {kind.name} {quote(collection)}\n")
+}
+
+pub fn add_nothing_to_drop(edit output: Text, collection: Str) {
+  output.add("no collection {quote(collection)} to drop\n")
+}
+
+// Why a drop is refused.
+pub type KeepReason = not_empty | used_by(transaction: Text) | needed_by(client: Text)
+
+pub fn add_kept(edit output: Text, collection: Str, kind: Kind, reason: KeepReason) {
+  output.add("kept {kind.name} {quote(collection)}, as {keep_text(reason)}\n")
+}
+
+fn keep_text(reason: KeepReason) -> Text {
   match reason {
     :not_empty => "it isn't empty"
     :used_by(name) => "{quote(name)} is using it"
@@ -101,7 +130,7 @@ fn call_text(call: Call) -> Text {
 }
 
 // Returns all of a command's words, as they're written.
-pub fn command_text(command: Command) -> Text {
+fn command_text(command: Command) -> Text {
   match command {
     :begin(none) => "begin"
     :begin(some(limit)) => "begin retries {limit.digits}"

@@ -6,12 +6,9 @@ import ./engine { AbortCause, Engine, Request }
 import ./kept_lines { KeptLines }
 import ./names { Names }
 import ./operation { Kind, supports }
-import ./report
+import ./report { KeepReason }
 import ./retries { Retries }
 import ./script { Call, Command, Line, ScriptError, quote }
-
-// Why a drop is refused.
-pub type KeepReason = not_empty | used_by(transaction: Text) | needed_by(client: Text)
 
 pub type Session {
   pub readonly engine: Engine,
@@ -36,9 +33,9 @@ pub fn Session.create(edit self, collection: Str, kind: Kind) {
   match @engine.database.collections.get(collection)?.kind {
     none => {
       @engine.create(collection, kind)
-      @output.add("created {kind.name} {quote(collection)}\n")
+      report.add_created(edit @output, collection, kind)
     }
-    some(existing) if existing == kind => @output.add("{kind.name} {quote(collection)} exists\n")
+    some(existing) if existing == kind => report.add_existing(edit @output, collection, kind)
     some(existing) => fail ScriptError { message: "{quote(collection)} is a {existing.name}" }
   }
 }
@@ -50,13 +47,13 @@ pub fn Session.drop_collection(edit self, collection: Str) {
       and @engine.records == (old @engine).records + [:dropped(collection, kind)])
 
   kind = @engine.database.collections.get(collection)?.kind
-    else return @output.add("no collection {quote(collection)} to drop\n")
+    else return report.add_nothing_to_drop(edit @output, collection)
   if @reason_to_keep(collection) is some(reason) {
-    return @output.add("kept {kind.name} {quote(collection)}, as {report.keep_text(reason)}\n")
+    return report.add_kept(edit @output, collection, kind, reason)
   }
 
   @engine.drop_collection(collection)
-  @output.add("dropped {kind.name} {quote(collection)}\n")
+  report.add_dropped(edit @output, collection, kind)
 }
 
 fn Session.reason_to_keep(edit self, collection: Str) -> KeepReason? {
@@ -162,7 +159,7 @@ fn Session.run(edit self, name: Str, take line: Line) {
 }
 
 fn Session.start_over(edit self, name: Str, take lines: Deque<Line>) {
-  @output.add("{quote(name)}: retrying\n")
+  report.add_retrying(edit @output, name)
   @backlogs.prepend(name, lines)
   @ready.push_back(name)
 }
@@ -182,7 +179,7 @@ fn Session.perform(edit self, name: Str, line_number: Int, take call: Call) {
 }
 
 fn Session.skip(edit self, name: Str, command: Command) {
-  @output.add("{quote(name)}: {report.command_text(command)} skipped\n")
+  report.add_skipped(edit @output, name, command)
 }
 
 fn Session.report_events(edit self) {
@@ -216,7 +213,7 @@ fn Session.end_try(edit self, name: Str) {
 
 fn Session.retry_or_give_up(edit self, name: Str, cause: AbortCause) {
   if cause is :deadlock(cycle) and @retries.hold(name, cycle[1]) is some(retry) {
-    @output.add(report.retry_line(retry, cycle[1]))
+    report.add_will_retry(edit @output, retry, cycle[1])
 
     // The next try is begun at once, with no locks, so that the end of the script aborts it too.
     return @engine.begin(name)
