@@ -839,6 +839,20 @@ test "a log that links to a file in its folder is followed, and stays a link" wi
   })
 }
 
+test "a log that links to another store's is refused, and left alone" with scenarios {
+  command = each("show other", "run other", "log other")
+  with_store(() => {
+    log = log_of("db")
+    on_machine(() => {
+      io.make_folders("other")
+      file_details.make_symlink("../db/log", "other/log")
+    })
+
+    result = run_command(command, input: "create set s")
+    expect result.exit_code == 3 and result.stdout == "" and log_of("db") == log
+  })
+}
+
 test "a log whose last write has a damaged byte is kept, before that write is dropped"
     with scenarios {
   (command, stdout) = each(("show db", "queue q: a\n"), ("run db", ""))
@@ -918,13 +932,14 @@ test "with room for a checkpoint but not for the copy, the log is left as it was
   })
 }
 
-test "a private log's copy is private" with scenarios {
+test "a copy is as private as its log, and isn't executable" with scenarios {
+  (log_mode, copy_mode) = each((0o600, 0o600), (0o750, 0o640))
   with_store(() => {
     _ = tear_log()
-    on_machine(() => file_details.chmod("db/log", 0o600))
+    on_machine(() => file_details.chmod("db/log", log_mode))
     expect run_command("show db").exit_code == 0
     on_machine(() => {
-      expect file_details.metadata("db/log.kept-1", false)?.mode == 0o600
+      expect file_details.metadata("db/log.kept-1", false)?.mode == copy_mode
     })
   })
 }

@@ -158,9 +158,9 @@ fn undo_line(undo: Undo) -> Text { "  undo: {change_text(undo.collection, undo.i
 
 pub fn recovery_lines(recovery: Recovery) -> List<Text> {
   var lines = List<Text>()
-  if recovery.dropped is some(dropped) {
-    lines.push("recovery: dropped {torn_text(dropped.size)}")
-    lines.push("recovery: kept the old log as {dropped.kept_as}")
+  if recovery.torn_end is some(torn_end) {
+    lines.push("recovery: dropped {torn_text(torn_end.size)}")
+    lines.push("recovery: kept the old log as {torn_end.kept_as}")
   }
 
   for rollback in recovery.rollbacks {

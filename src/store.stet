@@ -23,22 +23,35 @@ pub data InUse {}
 pub data Removed {}
 
 // The unreadable end of a log, and the file in which the whole log was kept.
-pub data Dropped { size: Size, kept_as: Text }
+pub data TornEnd { size: Size, kept_as: Text }
 
-pub data Recovery { database: Database, rollbacks: List<Rollback> = [], dropped: Dropped? = none }
+pub data Recovery { database: Database, rollbacks: List<Rollback> = [], torn_end: TornEnd? = none }
 
-// `folder` was opened at `path`. A Folder follows no links, so a log that is one is resolved here.
+// `folder` was opened at `path`.
 fn Home.new(take folder: io.Folder, path: Path) -> Home {
   if folder.stat(log_name)?.kind != :link { return Home { folder, log_path: log_name } }
 
+  log_path = resolve_linked_log(folder, path)
+  Home { folder, log_path }
+}
+
+// A Folder follows no links, so this finds the real file by `path`, and returns its place in
+// `folder`.
+fn resolve_linked_log(folder: io.Folder, path: Path) -> Text {
   target = io.real_path("{path}/{log_name}")
+
+  // The folder's lock doesn't cover a file outside it, which could be another store's log.
   log_path = target.strip_prefix("{io.real_path(path)}/") else fail folder.error(log_name, :denied)
+
+  // A kept copy is never changed, or read as the store.
   if log_path.starts_with(kept_prefix) { fail folder.error(log_name, :link) }
 
+  // If `path` has come to name another store, it may be that store's link that was followed.
   is_unmoved =
     io.stat(path) is some(named) and folder.stat() is some(opened) and named.is_same_file(opened)
   if not is_unmoved { fail io.error(path, :changed) }
-  Home { folder, log_path }
+
+  log_path
 }
 
 fn Home.lock(self, shared: Bool) -> io.Lock {
@@ -80,7 +93,9 @@ pub fn read_committed(path: Path) -> Recovery {
 }
 
 // Creates the store if it's missing.
-pub fn open(path: Path) -> (Store, Recovery) { open_in(Home(io.Folder.open_or_create(path), path)) }
+pub fn Store.open(path: Path) -> (Store, Recovery) {
+  open_in(Home(io.Folder.open_or_create(path), path))
+}
 
 fn open_in(take home: Home) -> (Store, Recovery) {
   // A log that couldn't be read to its end is only replaced once all of it is safe in a new file.
@@ -111,7 +126,7 @@ fn open_in(take home: Home) -> (Store, Recovery) {
   contents = log_format.decode(old_log)
   var recovery = recover(contents)
   if contents.torn_size > 0 {
-    recovery.dropped = Dropped { size: contents.torn_size, kept_as: home.keep(old_log) }
+    recovery.torn_end = TornEnd { size: contents.torn_size, kept_as: home.keep(old_log) }
   }
 
   log = if needs_rewrite(contents, recovery) {
@@ -123,7 +138,7 @@ fn open_in(take home: Home) -> (Store, Recovery) {
   (Store { home, lock, log }, recovery)
 }
 
-// Saves a copy of the log that's as private as the log is, and returns its name.
+// Saves a copy of the log, and returns its name.
 fn Home.keep(self, log: [u8]) -> Text {
   var number = 1
   while @folder.exists("{kept_prefix}{number}") { number += 1 }
@@ -131,8 +146,15 @@ fn Home.keep(self, log: [u8]) -> Text {
 
   original =
     file_details.metadata_in(@folder, @log_path) else fail @folder.error(@log_path, :missing)
-  @folder.save_new(name, log, mode: 0o400 + (original.mode & 0o266))
+  @folder.save_new(name, log, mode: mode_of_copy(original.mode))
   name
+}
+
+// A copy is as private as the log, and never executable. Its owner can always read it, even one who
+// could only read the log as a member of its group.
+fn mode_of_copy(log_mode: Int) -> Int {
+  (read_and_write_bits, owner_read_bit) = (0o666, 0o400)
+  (log_mode & read_and_write_bits) | owner_read_bit
 }
 
 fn Home.write_checkpoint(self, database: Database) -> LogFile {
@@ -147,6 +169,7 @@ fn Home.open_at_checkpoint(self, salt: [u8], size: Size) -> LogFile {
 }
 
 // Makes the records durable, all or none. After a failure the store has to be opened again.
+// If the log has been removed, the sync fails with :missing.
 pub fn Store.append(edit self, take records: List<Record>) {
   claim if succeeds and not (old records).is_empty() { io.File.write_at returned _ }
   claim if succeeds {
@@ -187,6 +210,9 @@ pub fn Store.checkpoint(edit self, database: Database) {
       and after io.Folder.save(_, _, _, _, _) returned _ { io.Folder.open_to_write returned _ }
   }
 
+  // Saving creates the log, so all that can be missing here is the folder itself. Elsewhere it may
+  // be only the log, or a store that never was. And it mustn't pass for an io.Error, which a run's
+  // last checkpoint forgives because the old log still has everything.
   @log = @home.write_checkpoint(database) catch io.Error { reason: :missing, .. } {
     fail Removed {}
   }
