@@ -14,9 +14,12 @@ import ./script { Call, Statement }
 import ./transcript { Transcript, script_text, shown }
 import ./workload { Workload }
 
+// Runs a scene on a machine that has no store yet.
+fn with_machine(scene: fn()) { scenarios.run(main, autostart: false, scene) }
+
 // Runs a scene on a machine whose store, db, has the queue q, which holds a.
 fn with_store(scene: fn()) {
-  scenarios.run(main, autostart: false, () => {
+  with_machine(() => {
     expect run_script("create queue q\nt: begin\nt: add q a\nt: commit")
       == CommandResult { stdout: "created queue q\nt: add q a -> ok\nt: committed\n" }
     scene()
@@ -117,7 +120,7 @@ test "victims start over in the order of their aborts, and the exit code is 0" w
     cy: committed
 
     """
-  scenarios.run(main, autostart: false, () => {
+  with_machine(() => {
     expect run_script(text) == CommandResult { stdout }
     expect run_command("show db") == CommandResult { stdout: "set seats: ann bob\n" }
   })
@@ -165,7 +168,7 @@ test "a script with CR LF, a comment and leading zeros retries the victim of a c
     cy: committed
 
     """
-  scenarios.run(main, autostart: false, () => {
+  with_machine(() => {
     expect run_script(text.replace("\n", "\r\n")) == CommandResult { stdout }
   })
 }
@@ -190,7 +193,7 @@ test "lines are answered as they arrive, and a power cut keeps what was answered
 
 test "a closed store with any byte changed or cut off is refused, and left alone" with scenarios {
   with_store(() => {
-    log = read_file_bytes("db/log") else panic("there's no log")
+    log = log_of("db")
     for at in 0..log.size {
       var changed = copy log
       changed[at] ^= 1
@@ -198,14 +201,14 @@ test "a closed store with any byte changed or cut off is refused, and left alone
         write_file("db/log", damaged)
         result = run_script(ask_size)
         expect result.exit_code == 3 and result.stderr.starts_with("commute: the store is damaged")
-        expect read_file_bytes("db/log") == damaged
+        expect log_of("db") == damaged
       }
     }
   })
 }
 
 test "a folder whose log is some other file is refused" with scenarios {
-  scenarios.run(main, autostart: false, () => {
+  with_machine(() => {
     write_file("db/log", "my own notes, and no store\n")
     expect run_script("create set s\n") == CommandResult {
       exit_code: 3,
@@ -217,7 +220,7 @@ test "a folder whose log is some other file is refused" with scenarios {
 test "after a kill, a log with its last commits wiped is refused, and left alone" with scenarios {
   command = each("show db", "run db", "log db")
   with_store(() => {
-    checkpoint_end = read_file_bytes("db/log")?.size else panic("there's no log")
+    checkpoint_end = log_of("db").size
     process = start_command("run db")
     for item in ["b", "c", "d"] {
       process.type_text("t: begin\nt: add q {item}\nt: commit\n")
@@ -229,7 +232,7 @@ test "after a kill, a log with its last commits wiped is refused, and left alone
     _ = process.wait_for_exit(1s)
 
     // The damage begins inside the first of the three writes, after its header.
-    var log = read_file_bytes("db/log") else panic("there's no log")
+    var log = log_of("db")
     for at in checkpoint_end + 20..log.size { log[at] = 0 }
     write_file("db/log", log)
 
@@ -238,7 +241,7 @@ test "after a kill, a log with its last commits wiped is refused, and left alone
       stderr: "commute: the store is damaged: its log can't be read from byte {checkpoint_end}\n",
     }
 
-    expect read_file_bytes("db/log") == log
+    expect log_of("db") == log
   })
 }
 
@@ -263,7 +266,7 @@ test "after a kill, log has each change's inverse, and show leaves the change ou
     expect becomes_true(1s, () => process.stdout().contains("item a"))
     process.signal(:kill)
     _ = process.wait_for_exit(1s)
-    write_file("db/log", concat([read_file_bytes("db/log") else [], "torn"]))
+    write_file("db/log", concat([log_of("db"), "torn"]))
 
     expect run_command("log db").stdout == """
       created queue q
@@ -359,7 +362,7 @@ test "a drained queue is dropped, and the checkpoint keeps no trace of it" with 
     kept set done, as it isn't empty
 
     """
-  scenarios.run(main, autostart: false, () => {
+  with_machine(() => {
     expect run_script(text) == CommandResult { stdout }
     expect run_command("log db") == CommandResult { stdout: "created set done\ndone holds: wash\n" }
   })
@@ -418,7 +421,7 @@ test "a dropped name can be of another kind, and a crash leaves each drop in the
     dropped queue spare
 
     """
-  scenarios.run(main, autostart: false, () => {
+  with_machine(() => {
     expect run_script(text) == CommandResult { exit_code: 4, stdout }
     power_loss()
     expect run_command("log db") == CommandResult { stdout: log }
@@ -446,13 +449,13 @@ test "an operation on a dropped collection is a mistake" with scenarios {
 
     """
   stderr = "commute: line 6: there's no collection old\n"
-  scenarios.run(main, autostart: false, () => {
+  with_machine(() => {
     expect run_script(text) == CommandResult { exit_code: 2, stdout, stderr }
   })
 }
 
 test "a drop of two names is a mistake, and drops neither" with scenarios {
-  scenarios.run(main, autostart: false, () => {
+  with_machine(() => {
     expect run_script("create set a\ncreate set b\ndrop a b\ndrop a\n") == CommandResult {
       exit_code: 2,
       stdout: "created set a\ncreated set b\n",
@@ -516,7 +519,7 @@ test "whatever fails, each reported commit lasts, and nothing uncommitted does" 
 }
 
 test "a store whose creation was interrupted can still be used" with scenarios {
-  scenarios.run(main, autostart: false, () => {
+  with_machine(() => {
     _ = simulate(() => run_script("create set s"))
     expect run_script("create set s").exit_code == 0
     power_loss()
@@ -554,38 +557,47 @@ fn run_checked(start: Model, statements: [Statement]) -> Transcript {
   checked
 }
 
-test "random scripts print the model's answers, and the store reopens as the model" with scenarios {
+// Runs four scripts in a row on one store, which has to end up as the model does.
+fn check_four_scripts(
+  draw: fn(Workload, edit random.Rng) -> List<Statement>,
+  crash_one_in: Int,
+  after_each: fn(Model, edit random.Rng),
+) {
   var rng = random.new(each(0..300))
   workload = Workload.draw(edit rng)
-  scenarios.run(main, autostart: false, () => {
+  with_machine(() => {
     var state = run_checked(Model {}, workload.setup()).committed()
     for _ in 0..4 {
-      var statements = workload.script(edit rng, 60)
-      if rng.below(2) == 0 { statements.push(:crash) }
+      var statements = draw(workload, edit rng)
+      if rng.below(crash_one_in) == 0 { statements.push(:crash) }
       state = run_checked(state, statements).committed()
-      if rng.below(2) == 0 { power_loss() }
-
-      // Otherwise it's the next run that recovers.
-      if rng.below(2) == 0 { expect run_command("show db").stdout == shown(state) }
+      after_each(state, edit rng)
     }
 
     expect run_command("show db").stdout == shown(state)
   })
 }
 
+test "random scripts print the model's answers, and the store reopens as the model" with scenarios {
+  check_four_scripts(
+    draw: (workload, edit rng) => workload.script(edit rng, 60),
+    crash_one_in: 2,
+    after_each: (state, edit rng) => {
+      if rng.below(2) == 0 { power_loss() }
+
+      // Otherwise it's the next run that recovers.
+      if rng.below(2) == 0 { expect run_command("show db").stdout == shown(state) }
+    },
+  )
+}
+
 test "random scripts with conditions and retries leave what running them alone would"
     with scenarios {
-  var rng = random.new(each(0..300))
-  workload = Workload.draw(edit rng)
-  scenarios.run(main, autostart: false, () => {
-    var state = run_checked(Model {}, workload.setup()).committed()
-    for _ in 0..4 {
-      var statements = reactive.draw_script(workload, edit rng, 120)
-      if rng.below(4) == 0 { statements.push(:crash) }
-      state = run_checked(state, statements).committed()
-      expect run_command("show db").stdout == shown(state)
-    }
-  })
+  check_four_scripts(
+    draw: (workload, edit rng) => reactive.draw_script(workload, edit rng, 120),
+    crash_one_in: 4,
+    after_each: (state, edit _) => { expect run_command("show db").stdout == shown(state) },
+  )
 }
 
 test "random scripts drop just the empty collections that nobody needs" with scenarios {
@@ -594,7 +606,7 @@ test "random scripts drop just the empty collections that nobody needs" with sce
   drawn = reactive.draw_script(workload, edit rng, 100)
   var statements = workload.with_drops(edit rng, drawn)
   if rng.below(2) == 0 { statements.push(:crash) }
-  scenarios.run(main, autostart: false, () => {
+  with_machine(() => {
     start = run_checked(Model {}, workload.setup()).committed()
     state = run_checked(start, statements).committed()
     power_loss()
@@ -630,7 +642,7 @@ test "a random script prints and logs the same on dropped names as on fresh ones
 
   later = Workload.draw(edit rng)
   rest = "drop marker\n{script_text(later.setup() + reactive.draw_script(later, edit rng, 60))}"
-  scenarios.run(main, autostart: false, () => {
+  with_machine(() => {
     reused = run_command("run db", input: same_names + rest)
     fresh = run_command("run twin", input: other_names + rest)
     expect reused.stderr == "" and reused.exit_code == fresh.exit_code
@@ -682,7 +694,7 @@ test "whatever fails in a random script, the store keeps whole commits, and all 
   var rng = random.new(each(0..6))
   workload = Workload.draw(edit rng)
   parts = workload.script(edit rng, 48).chunks(12).map(part => copy part)
-  scenarios.run(main, autostart: false, () => check_under_faults(workload.setup(), parts))
+  with_machine(() => check_under_faults(workload.setup(), parts))
 }
 
 fn ask(name: Str, verb: Verb, item: Str = "") -> Statement {
@@ -705,7 +717,7 @@ test "whatever fails, a collection that was reported as dropped doesn't come bac
     [commit, :drop("q")],
     [:create("q", :bag), begin, ask("t", :add, "b"), commit],
   ]
-  scenarios.run(main, autostart: false, () => check_under_faults(setup, parts))
+  with_machine(() => check_under_faults(setup, parts))
 }
 
 // Each take of this queue's item logs it twice, so four of them take the log past a mebibyte.
@@ -734,7 +746,7 @@ fn growing_parts() -> List<List<Statement>> {
 }
 
 test "a log that has grown is replaced by a checkpoint, unasked" with scenarios {
-  scenarios.run(main, autostart: false, () => {
+  with_machine(() => {
     start = run_checked(Model {}, large_setup()).committed()
     _ = run_checked(start, growing_parts()[0] + [:crash])
     expect run_command("log db").stdout
@@ -743,12 +755,12 @@ test "a log that has grown is replaced by a checkpoint, unasked" with scenarios 
 }
 
 test "whatever fails as a growing log is replaced, no reported commit is lost" with scenarios {
-  scenarios.run(main, autostart: false, () => check_under_faults(large_setup(), growing_parts()))
+  with_machine(() => check_under_faults(large_setup(), growing_parts()))
 }
 
 test "a run carries on in a store that's moved aside, and spares the one that takes its place"
     with scenarios {
-  scenarios.run(main, autostart: false, () => {
+  with_machine(() => {
     process = start_command("run db")
     process.type_text("create set old\n")
     expect becomes_true(1s, () => process.stdout() == "created set old\n")
@@ -772,7 +784,7 @@ fn log_of(store: Str) -> List<u8> { read_file_bytes("{store}/log") else panic("t
 test "whenever STORE comes to name another store, a command keeps to one of them" with scenarios {
   (command, is_link, is_torn) = (each("run db", "show db"), each(true, false), each(true, false))
   operation = each(1..=90)
-  scenarios.run(main, autostart: false, () => {
+  with_machine(() => {
     for store in ["blue", "green"] {
       _ = run_command("run {store}", input: "create set {store}")
       if is_torn { write_file("{store}/log", concat([log_of(store), "torn"])) }
@@ -959,7 +971,7 @@ test "a copy isn't read or changed through a log that links to it" with scenario
 }
 
 test "recovery leaves alone a file that has a copy's name" with scenarios {
-  scenarios.run(main, autostart: false, () => {
+  with_machine(() => {
     write_file("db/log.kept-1", "create bag untouched\n")
     expect run_script(
       "create set s\na: begin\na: add s x\na: commit\nb: begin\nb: add s y\ncrash\n"

@@ -1,4 +1,5 @@
 import system { FakeDisk, FakeStdout }
+import ./workload { in_step }
 
 with Fs, Disk, FileInfo, FileControl = FakeDisk.new(), Stdout, Console = FakeStdout.new()
 
@@ -12,23 +13,16 @@ fn expect_printed_in_pieces(text: Str) {
   expect (sizes.max() else 0) < 1_200_000
 }
 
-fn for_each_client(count: Int, lines: Str) -> Text {
-  List.filled_by(count, number => lines.replace("#", "{number}")).join("")
-}
-
 test "bookings that collide again and again are printed as they go" {
-  expect_printed_in_pieces(
-    "create set seats\n"
-      + for_each_client(100, "t#: begin retries 9999\nt#: size seats as n\n")
-      + for_each_client(100, "t#: if n below 50 then add seats #\n")
-      + for_each_client(100, "t#: commit\n")
-  )
+  booking = [
+    "t#: begin retries 9999\nt#: size seats as n",
+    "t#: if n below 50 then add seats #",
+    "t#: commit",
+  ]
+  expect_printed_in_pieces("create set seats\n{in_step(100, booking)}")
 }
 
 test "so are the held-back lines that a single commit sets off" {
-  expect_printed_in_pieces(
-    "create queue jobs\nw: begin\nw: add jobs first\n"
-      + for_each_client(320, "t#: begin\nt#: add jobs #\nt#: commit\n")
-      + "w: commit\n"
-  )
+  crowd = in_step(320, ["t#: begin\nt#: add jobs #\nt#: commit"])
+  expect_printed_in_pieces("create queue jobs\nw: begin\nw: add jobs first\n{crowd}w: commit\n")
 }

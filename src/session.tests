@@ -1,3 +1,5 @@
+import ./workload { in_step }
+
 fn finished(text: Str) -> Session {
   var session = Session(Database())
   for index, line in text.lines() {
@@ -496,16 +498,6 @@ test "the end of a script aborts a victim that's held, and doesn't retry it" {
   expect finished(text).has_forced_abort
 }
 
-// The clients begin, and then take turns to send one line each.
-fn in_step(clients: Int, lines: [Str]) -> Text {
-  var text = ""
-  for line in lines {
-    for client in 0..clients { text.add("t{client}: {line.replace("ME", "t{client}")}\n") }
-  }
-
-  text
-}
-
 fn size_of(session: Session, collection: Str) -> Int {
   session.engine.database.collections[collection].tally.size
 }
@@ -513,7 +505,13 @@ fn size_of(session: Session, collection: Str) -> Int {
 test "of twenty orders for ten widgets, ten commit" {
   stock =
     "create bag stock\ncreate set orders\ns: begin\n{"s: add stock w\n".repeat(10)}s: commit\n"
-  order = ["begin", "remove stock w as got", "if got is no then abort", "add orders ME", "commit"]
+  order = [
+    "t#: begin",
+    "t#: remove stock w as got",
+    "t#: if got is no then abort",
+    "t#: add orders t#",
+    "t#: commit",
+  ]
   session = finished(stock + in_step(20, order))
   expect size_of(session, "orders") == 10 and size_of(session, "stock") == 0
   expect not session.has_forced_abort
@@ -521,8 +519,8 @@ test "of twenty orders for ten widgets, ten commit" {
 
 // The victims start over before their commits have arrived, so each round of tries seats one more.
 fn twenty_bookings(retries: Int) -> Session {
-  booking = ["size seats as n", "if n below 12 then add seats ME", "commit"]
-  finished("create set seats\n{in_step(20, ["begin retries {retries}"])}{in_step(20, booking)}")
+  booking = ["t#: size seats as n", "t#: if n below 12 then add seats t#", "t#: commit"]
+  finished("create set seats\n{in_step(20, ["t#: begin retries {retries}"])}{in_step(20, booking)}")
 }
 
 test "twenty bookings fill twelve seats, given enough retries" {

@@ -1,4 +1,4 @@
-// Random collections, and random operations on them.
+// Work for tests to run: random collections with random operations on them, and crowds of clients.
 import random { Rng }
 import ./model { Listing }
 import ./operation { Kind, Operation, Verb, supports }
@@ -100,4 +100,14 @@ pub fn Workload.script(self, edit rng: Rng, length: Int) -> List<Statement> {
   }
 
   statements
+}
+
+// Returns a script in which all the clients take each turn, with their own numbers in place of #.
+pub fn in_step(client_count: Int, turns: [Str]) -> Text {
+  var text = ""
+  for turn in turns {
+    for client in 0..client_count { text.add("{turn.replace("#", "{client}")}\n") }
+  }
+
+  text
 }
