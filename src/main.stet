@@ -73,7 +73,7 @@ fn dispatch(command: Command) -> u8 {
   Exit.success.code
 }
 
-fn main() -> u8 {
+pub fn main() -> u8 {
   command = cli.read<Command>("commute") catch e { return cli.report(e) }
   dispatch(command) catch e {
     message = match e {
