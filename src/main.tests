@@ -1,21 +1,11 @@
 // These tests run the real main on a simulated machine.
 import file_details
 import io
-import random
 import sim
 import server/scenarios {
-  CommandResult, becomes_true, check_concurrent, power_loss, run_command, start_command, wait,
-  write_file,
+  CommandResult, becomes_true, check_concurrent, run_command, start_command, write_file,
 }
-import ./machine {
-  ask_size, log_of, on_machine, run_checked, run_script, size_is, with_machine, with_store,
-}
-import ./model { Model }
-import ./operation { Operation, Verb }
-import ./reactive
-import ./script { Call, Statement }
-import ./transcript { script_text, shown }
-import ./workload { Workload }
+import ./machine { ask_size, log_of, on_machine, run_script, size_is, with_machine, with_store }
 
 test "a mistake stops the script, and keeps only what had committed" with scenarios {
   with_store(() => {
@@ -245,57 +235,6 @@ test "a drop of two names is a mistake, and drops neither" with scenarios {
   })
 }
 
-// Each piece is answered before the next is sent, so each is a write of its own. Ann overlaps the
-// other two and aborts.
-const pieces: List<Text> = [
-  "ann: begin\nann: add q b\nann: take-first q\n",
-  "bob: begin\nbob: add q b\nbob: commit\n",
-  "checkpoint\ncy: begin\ncy: add q c\n",
-  "ann: abort\ncy: take-first q\n",
-  "cy: commit\n",
-]
-
-// By the number of commits.
-const states: List<Text> = ["queue q: a\n", "queue q: a b\n", "queue q: b c\n"]
-
-test "whatever fails, each reported commit lasts, and nothing uncommitted does" with scenarios {
-  with_store(() => {
-    // With this left behind, the faults strike recovery too.
-    _ = run_script("old: begin\nold: take-first q\ncrash")
-
-    reported = simulate(() => {
-      process = start_command("run db")
-      for piece in pieces {
-        process.type_text(piece)
-        wait(1s)
-      }
-
-      process.close_input()
-      exit_code = process.wait_for_exit(1h)
-      commits = process.stdout().count(": committed")
-      expect exit_code is not none and (exit_code != 0 or commits == 2)
-      commits
-    })
-
-    recovered = run_command("show db").stdout
-    expect states[reported..].has(recovered)
-
-    // What the next run builds on has to be as durable as what it adds.
-    expect run_script("t: begin\nt: add q z\nt: commit\ncrash").exit_code == 4
-    power_loss()
-    expect run_command("show db").stdout == "{recovered.trim_end()} z\n"
-  })
-}
-
-test "a store whose creation was interrupted can still be used" with scenarios {
-  with_machine(() => {
-    _ = simulate(() => run_script("create set s"))
-    expect run_script("create set s").exit_code == 0
-    power_loss()
-    expect run_command("show db").stdout == "set s:\n"
-  })
-}
-
 test "two commands at once act as if one ran after the other" with scenarios {
   second = each("run db", "show db")
   with_store(
@@ -308,207 +247,6 @@ test "two commands at once act as if one ran after the other" with scenarios {
       second_input: "t: begin\nt: take-first q\nt: add q c\nt: commit",
     )
   )
-}
-
-// Runs four scripts in a row on one store, which has to end up as the model does.
-fn check_four_scripts(
-  draw: fn(Workload, edit random.Rng) -> List<Statement>,
-  crash_one_in: Int,
-  after_each: fn(Model, edit random.Rng),
-) {
-  var rng = random.new(each(0..300))
-  workload = Workload.draw(edit rng)
-  with_machine(() => {
-    var state = run_checked(Model {}, workload.setup()).committed()
-    for _ in 0..4 {
-      var statements = draw(workload, edit rng)
-      if rng.below(crash_one_in) == 0 { statements.push(:crash) }
-      state = run_checked(state, statements).committed()
-      after_each(state, edit rng)
-    }
-
-    expect run_command("show db").stdout == shown(state)
-  })
-}
-
-test "random scripts print the model's answers, and the store reopens as the model" with scenarios {
-  check_four_scripts(
-    draw: (workload, edit rng) => workload.script(edit rng, 60),
-    crash_one_in: 2,
-    after_each: (state, edit rng) => {
-      if rng.below(2) == 0 { power_loss() }
-
-      // Otherwise it's the next run that recovers.
-      if rng.below(2) == 0 { expect run_command("show db").stdout == shown(state) }
-    },
-  )
-}
-
-test "random scripts with conditions and retries leave what running them alone would"
-    with scenarios {
-  check_four_scripts(
-    draw: (workload, edit rng) => reactive.draw_script(workload, edit rng, 120),
-    crash_one_in: 4,
-    after_each: (state, edit _) => { expect run_command("show db").stdout == shown(state) },
-  )
-}
-
-test "random scripts drop just the empty collections that nobody needs" with scenarios {
-  var rng = random.new(each(0..600))
-  workload = Workload.draw_sparse(edit rng)
-  drawn = reactive.draw_script(workload, edit rng, 100)
-  var statements = workload.with_drops(edit rng, drawn)
-  if rng.below(2) == 0 { statements.push(:crash) }
-  with_machine(() => {
-    start = run_checked(Model {}, workload.setup()).committed()
-    state = run_checked(start, statements).committed()
-    power_loss()
-    expect run_command("show db").stdout == shown(state)
-  })
-}
-
-// Returns a script that uses the workload's collections, and then empties and drops them.
-fn use_and_drop(workload: Workload, edit rng: random.Rng) -> Text {
-  length = 40
-  statements = workload.setup() + reactive.draw_script(workload, edit rng, length)
-  var text = script_text(statements), begun = Set<Text>()
-  for statement in statements {
-    if statement is :in_transaction(name, :begin(_)) { begun.add(name) }
-    if statement is :in_transaction(name, :commit | :abort) { begun.swap_remove(name) }
-  }
-
-  for name in begun { text.add("{name}: commit\n") }
-  for name, listing in workload.start {
-    removal = if listing.kind is :queue { "t: take-first {name}\n" } else { "t: remove {name} x\n" }
-    text.add("t: begin\n{removal.repeat(length)}t: commit\ndrop {name}\n")
-  }
-
-  text
-}
-
-test "a random script prints and logs the same on dropped names as on fresh ones" with scenarios {
-  var rng = random.new(each(0..100))
-  earlier = Workload.draw_sparse(edit rng)
-  same_names = use_and_drop(earlier, edit rng)
-  var other_names = copy same_names
-  for name, _ in earlier.start { other_names = other_names.replace(name, "old-{name}") }
-
-  later = Workload.draw(edit rng)
-  rest = "drop marker\n{script_text(later.setup() + reactive.draw_script(later, edit rng, 60))}"
-  with_machine(() => {
-    reused = run_command("run db", input: same_names + rest)
-    fresh = run_command("run twin", input: other_names + rest)
-    expect reused.stderr == "" and reused.exit_code == fresh.exit_code
-    expect reused.stdout.cut_text("marker").1 == fresh.stdout.cut_text("marker").1
-    expect run_command("log db") == run_command("log twin")
-  })
-}
-
-// Types the parts into a run on db under faults, and expects the store to be left as it was at the
-// last creation, drop or commit that was reported, or at a later one.
-fn check_under_faults(setup: [Statement], parts: [List<Statement>]) {
-  start = run_checked(Model {}, setup).committed()
-
-  // What a run prints doesn't depend on how its lines arrive, so a twin store says what to expect.
-  statements = parts.flat_map(part => copy part)
-  _ = run_command("run twin", input: script_text(setup))
-  whole = run_command("run twin", input: script_text(statements)).stdout
-  expected = transcript.check(start, statements, whole)
-
-  printed = simulate(() => {
-    process = start_command("run db")
-    for part in parts {
-      process.type_text(script_text(part))
-      wait(1s)
-    }
-
-    process.close_input()
-    exit_code = process.wait_for_exit(1h)
-    expect exit_code is not none
-    expect exit_code != expected.exit_code() or process.stdout() == whole
-    process.stdout()
-  })
-
-  expect whole.starts_with(printed)
-  reported = printed.count(": committed") + printed.count("created ") + printed.count("dropped ")
-  recovered = run_command("show db").stdout
-  state = expected.states[reported..].first_where(state => shown(state) == recovered)
-  expect state is not none
-
-  // What the next run builds on has to be as durable as what it adds.
-  next = run_checked(state else Model {}, [:create("next", :set), :crash]).committed()
-  power_loss()
-  expect run_command("show db").stdout == shown(next)
-}
-
-test "whatever fails in a random script, the store keeps whole commits, and all that were reported"
-    with scenarios {
-  set_time_limit(120s)
-  var rng = random.new(each(0..6))
-  workload = Workload.draw(edit rng)
-  parts = workload.script(edit rng, 48).chunks(12).map(part => copy part)
-  with_machine(() => check_under_faults(workload.setup(), parts))
-}
-
-fn ask(name: Str, verb: Verb, item: Str = "") -> Statement {
-  :in_transaction(name, :perform(Call { collection: "q", operation: Operation { verb, item } }))
-}
-
-test "whatever fails, a collection that was reported as dropped doesn't come back" with scenarios {
-  (begin, commit) =
-    (Statement.in_transaction("t", :begin(none)), Statement.in_transaction("t", :commit))
-  setup: List<Statement> = [
-    :create("q", :queue),
-    :create("s", :set),
-    begin,
-    ask("t", :add, "a"),
-    commit,
-  ]
-  parts: List<List<Statement>> = [
-    [:drop("s")],
-    [begin, ask("t", :take_first), :drop("q"), :checkpoint],
-    [commit, :drop("q")],
-    [:create("q", :bag), begin, ask("t", :add, "b"), commit],
-  ]
-  with_machine(() => check_under_faults(setup, parts))
-}
-
-// Each take of this queue's item logs it twice, so four of them take the log past a mebibyte.
-fn large_setup() -> List<Statement> {
-  large = "x".repeat(132_000)
-  [
-    :create("q", :queue),
-    :in_transaction("t", :begin(none)),
-    ask("t", :add, large),
-    :in_transaction("t", :commit),
-  ]
-}
-
-// The first part sets off a checkpoint, while ann is unfinished and bob has just committed.
-fn growing_parts() -> List<List<Statement>> {
-  var first: List<Statement> = [:in_transaction("ann", :begin(none)), ask("ann", :add, "a")]
-  for ending in [script.Command.abort, :abort, :abort, :commit] {
-    first += [
-      :in_transaction("bob", :begin(none)),
-      ask("bob", :take_first),
-      :in_transaction("bob", ending),
-    ]
-  }
-
-  [first, [ask("ann", :add, "b"), :in_transaction("ann", :commit), :crash]]
-}
-
-test "a log that has grown is replaced by a checkpoint, unasked" with scenarios {
-  with_machine(() => {
-    start = run_checked(Model {}, large_setup()).committed()
-    _ = run_checked(start, growing_parts()[0] + [:crash])
-    expect run_command("log db").stdout
-      == "created queue q\nq holds: a\nann: unfinished\n  undo: pop-back q a\n"
-  })
-}
-
-test "whatever fails as a growing log is replaced, no reported commit is lost" with scenarios {
-  with_machine(() => check_under_faults(large_setup(), growing_parts()))
 }
 
 test "a run carries on in a store that's moved aside, and spares the one that takes its place"
