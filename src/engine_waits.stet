@@ -13,17 +13,23 @@ data Amendment { answer: Answer, movers: List<Text>, blockers: List<Blocker> }
 data Suspect { name: Text, holders: List<Text> }
 
 // Begins a wait for just these blockers. If it replaces an earlier one, it keeps its place in line.
-fn Engine.wait(edit self, name: Str, take step: Step, take access: Access, blockers: [Blocker]) {
+fn Engine.wait(
+  edit self,
+  name: Str,
+  take step: Step,
+  take access: Access,
+  take blockers: List<Blocker>,
+) {
   (ticket, reported) = match take @transactions[name].wait.take() {
     some(earlier) => (earlier.ticket, take earlier.clashes)
     none => (@issue_ticket(), Clashes([]))
   }
 
+  clashes = Clashes(blockers)
   @announce(name, step, blockers, reported)
 
   collection = step.request.collection
   outlook = @locks[collection].outlook(name, access, @database.collections[collection])
-  clashes = Clashes(blockers)
   @put_to_sleep(name, Wait { request: step.request, ticket, access, outlook, clashes })
 }
 
@@ -46,8 +52,15 @@ fn Engine.put_to_sleep(edit self, name: Str, take wait: Wait) {
 }
 
 // Tells the waiter, and the search for deadlocks, of any blockers that are news.
-fn Engine.announce(edit self, name: Str, step: Step, blockers: [Blocker], reported: Clashes) {
-  news = blockers.filter(blocker => reported.is_news(blocker))
+fn Engine.announce(
+  edit self,
+  name: Str,
+  step: Step,
+  take blockers: List<Blocker>,
+  reported: Clashes,
+) {
+  var news = blockers
+  news.retain(blocker => reported.is_news(blocker))
   if news.is_empty() { return }
 
   @events.push(:waiting(name, step, news.map(blocker => @explain(blocker))))
