@@ -1,11 +1,21 @@
 # commute
 
-A durable store of sets, bags and queues. Transactions overlap whenever their operations commute,
-an abort applies logical inverses, and every wait is explained.
+`commute` is a store of sets, bags and queues that keeps its data in a folder, and changes it in
+transactions. A set holds each item once, a bag can hold many copies, and a queue keeps them in order.
 
-Build it with `stet build -o tmp/commute`, and try two transactions on one set:
+A database that keeps a whole collection in one record locks all of it for any change. So two people
+who add different tags to one set have to take turns, though neither could harm the other. `commute`
+lets two operations overlap if they *commute*, which means that either order gives the same answers
+and leaves the same items. When one does have to wait, it says for whom and why. It undoes a
+transaction by applying the opposite of each change, its *inverse*, so other people's changes stay.
+
+## Running a script
+You drive the store with a script, in which named transactions take turns. From the top of this
+project, these commands build the program, run Ann's and Bob's transactions in a new store called
+`data`, and show what's left.
 
 ```sh
+stet build -o tmp/commute
 tmp/commute run data <<'END'
 create set tags
 ann: begin
@@ -18,6 +28,7 @@ ann: abort
 END
 tmp/commute show data
 ```
+After the build's own messages, they print this:
 ```text
 created set tags
 ann: add tags red -> yes
@@ -30,27 +41,23 @@ bob: contains tags red -> no
 bob: committed
 set tags: blue
 ```
+Bob adds blue while Ann's transaction is still open. Whether the set contains red depends on how hers
+ends, so that question waits. Her abort removes red, and leaves his blue alone.
 
 ## Commands
 | Command | What it does |
 |-|-|
 | `commute run STORE [SCRIPT]` | Runs a script, or standard input as it arrives. STORE is a folder, which is created if it's missing. |
 | `commute show STORE` | Prints what has been committed. |
-| `commute log STORE` | Prints the latest checkpoint, and each change since then with its inverse, and each drop. It changes nothing. |
+| `commute log STORE` | Prints the store's [log](#the-log-and-recovery), with the inverse of each change. It changes nothing. |
 
-After a crash, `run` and `show` first undo what was unfinished, and say so on standard error. If
-they can't read the log's last write, they take it for an unfinished one and drop it, though it may be
-a damaged one with reported commits. So they first keep the whole old log in the store's folder, as
-`log.kept-N` with the lowest unused N, and say that too. If they can't, they leave the log as it was,
-and exit with 3. No command changes or removes a copy, or reads it as the store.
-
-If STORE is moved while a command runs, or comes to name another store, the command carries on in the
-one that it opened. If that one is removed, a run stops at its next write, with exit code 3, and
-doesn't report the commit that it couldn't write.
-
-The exit code is 1 if a transaction was aborted without asking to be and wasn't retried, 2 for a
-mistake in the command line or the script, 3 if the store is damaged or in use or a read or write
-fails, and 4 after `crash`.
+| Exit code | What it means |
+|-|-|
+| 0 | All went as asked. |
+| 1 | A transaction was aborted without asking to be, and wasn't retried. |
+| 2 | There's a mistake in the command line or the script. |
+| 3 | The store is damaged or in use, or a read or a write failed. |
+| 4 | The script said `crash`. |
 
 ## Scripts
 Words are quoted as in a shell, and `#` begins a comment.
@@ -63,17 +70,19 @@ Words are quoted as in a shell, and `#` begins a comment.
 | `T: begin retries N` | Begins one that starts over if it's a deadlock's victim, N times at most. |
 | `T: add C ITEM` | A set answers `yes` if the item is new, or else `no`. A bag or a queue answers `ok`. |
 | `T: remove C ITEM` | Removes one copy from a set or a bag: `yes`, or `no` if there's none. |
-| `T: contains C ITEM` | `yes` or `no`. |
-| `T: count C ITEM`, `T: size C` | The number of copies of one item, or of all. |
+| `T: contains C ITEM` | Answers `yes` or `no`. |
+| `T: count C ITEM`, `T: size C` | Answers the number of copies of one item, or of all. |
 | `T: first C`, `T: take-first C` | Looks at, or takes, the front of a queue: `item ITEM` or `empty`. |
 | `T: if NAME TEST then COMMAND` | Runs an operation or `abort`, only if a named answer passes the test. |
 | `checkpoint` | Replaces the log by the present state. That also happens as it grows, and when a run ends. |
 | `crash` | Stops without aborting anything, so that you can watch `log` and recovery. |
 
-While a transaction waits, its later lines are held back and the others' go ahead. If its wait closes
-a cycle, it's aborted, and unless it retries, its lines are skipped up to its next `begin`. A mistake
-ends the script as soon as its line is read, even if that would be held back or skipped. The end of a
-script aborts whatever is unfinished.
+While a transaction waits, its later lines are held back and the others' go ahead. If transactions wait
+for each other in a cycle, that's a deadlock. The one whose wait closed the cycle is the *victim*, and
+is aborted. Unless it retries, its lines are skipped up to its next `begin`.
+
+A mistake ends the script as soon as its line is read, even if that would be held back or skipped. The
+end of a script aborts whatever is unfinished.
 
 ### Dropping a collection
 `drop C` never waits. It prints the first of these that applies, and none of them is a mistake or
@@ -118,11 +127,9 @@ commits or is aborted. Once everyone else has gone as far as they can, it prints
 its answers, and runs its lines again. Victims that are freed together go in the order of their aborts.
 The end of the script aborts a victim that's still held, and skips the lines that no try has reached.
 
-Victims can collide again. If twenty bookings each check a set's size and then add to it, and their
-commits all come last, each round of tries seats one more. Every wait is explained again in each round,
-so 1,000 such bookings for 500 seats print 75 million lines, in about 20 s and 7 MiB of memory.
-
 ## What waits
+An operation only waits for another transaction's unfinished operation on the same collection.
+
 | These wait for each other | These don't |
 |-|-|
 | `size`, and any change | `size`, and an add or a remove that answered `no` |
@@ -133,15 +140,42 @@ so 1,000 such bookings for 500 seats print 75 million lines, in about 20 s and 7
 | Adding or seeing a copy, and then needing or removing what may be the only one | The same, when there's a copy to spare whoever aborts |
 | `first`, and a take that changes which item is first | Any two operations that change nothing |
 
-All collections are held in memory, and a run that changes anything rewrites the log when it ends. A
-million operations take about 2 s, and an unfinished change holds about 700 bytes. Lines that arrive
-together share one sync for each mebibyte that they print.
+## The log and recovery
+A store keeps its data in the file `log`. That begins with a *checkpoint*, which is the whole state at
+one moment, and goes on with each creation, change, commit, abort and drop since then. A commit or a
+drop is only reported once it's safely on disk.
 
-100,000 waiters behind one transaction take about a second, and so does one waiter behind 100,000. But
-a waiter is judged again for each operation that's on its item or may clash with it, and when that one's
-transaction ends. So with 200 `size` waiting, 10,000 more adds take 1 s. And in a bag or a queue, an
-operation that has to wait, or finds copies scarce, may look at every open transaction on its item.
-REVIEWS.md has other limits, such as the cost of a long chain of waits.
+After a crash, `run` and `show` first undo what was unfinished, and say so on standard error. If
+they can't read the log's last write, they take it for an unfinished one and leave it out, though it
+may be a damaged one with reported commits. So they first keep the whole old log in the store's folder,
+as `log.kept-N` with the lowest unused N, and say that too. If they can't, they leave the log as it was,
+and exit with 3. No command changes or removes a copy, or reads it as the store.
+
+If STORE is moved while a command runs, or comes to name another store, the command carries on in the
+one that it opened. If that one is removed, a run stops at its next write, with exit code 3, and
+doesn't report the commit that it couldn't write. It says `no such file or folder`, or if that write
+is a checkpoint, `the store was removed during the run`.
+
+## Limits
+- A crashed log that's cut between two writes loses commits with no warning, as it's read as far as it
+  goes.
+- A run keeps all other commands out of its store, and a running `show` can make a `run` be refused.
+- A script that's cut in mid-line runs what's left of the line, so `drop batch12` could drop `batch1`.
+  A CR alone doesn't end a line.
+- All collections are held in memory, and a run that changes anything rewrites the log when it ends. A
+  million operations take about 2 s, and an unfinished change holds about 700 bytes. Lines that arrive
+  together share one sync for each mebibyte that they print.
+- 100,000 waiters behind one transaction take about a second, and so does one waiter behind 100,000.
+  But a waiter is judged again for each operation that's on its item or may clash with it, and when
+  that one's transaction ends. So with 200 `size` waiting, 10,000 more adds take 1 s.
+- In a bag or a queue, an operation that has to wait, or finds copies scarce, may look at every open
+  transaction on its item.
+- A chain of 20,000 waits, in which each transaction waits for the next, takes about 10 s if the waits
+  begin out of order.
+- 3,000 workers that all take from one queue before any commits print 9 million lines.
+- Victims can collide again. If twenty bookings each check a set's size and then add to it, and their
+  commits all come last, each round of tries seats one more. Every wait is explained again in each
+  round, so 1,000 such bookings for 500 seats print 75 million lines, in about 20 s and 7 MiB of memory.
 
 ## What's proved, and what's tested
 Each part below is proved by itself, unless it panics or never ends. That the parts fit together is
