@@ -178,110 +178,79 @@ is a checkpoint, `the store was removed during the run`.
   round, so 1,000 such bookings for 500 seats print 75 million lines, in about 20 s and 7 MiB of memory.
 
 ## What's proved, and what's tested
-Each part below is proved by itself, unless it panics or never ends. That the parts fit together is
-only tested. So are the rules for whole transactions, such as that their answers match commit order,
-and that no crash loses a reported commit or drop.
+The program makes four main promises. None of them is proved from end to end. The parts below are each
+proved for every input, unless they panic or never end. That the parts fit together is only tested.
 
-**Pairs of operations** (src/laws.stet, src/collection.stet)
-- Two operations in a row are judged to commute exactly when the other order gives the same answers
-  and state. For some pairs, that depends on whether the item has a spare copy.
-- An inverse can follow its change, and puts the collection back as it was. If one commuting
-  operation came in between, the inverse leaves what that operation would have done alone.
-- A change adds or removes one copy of its own item, and disturbs nothing else. A set never holds an
-  item twice.
-- Only tested: that each operation gives the answer and makes the change that the table of script
-  lines describes. The proofs above compare orders, and take those as they are.
+### 1. Undoing a transaction never disturbs another's changes
+It's proved that an abort takes back all of its transaction's changes, and nobody else's. What it took
+from a queue returns to the front in order, and what it added leaves the back. An inverse puts a
+collection back as it was, and if one commuting operation came in between, it leaves what that
+operation would have done alone.
 
-**Waits** (src/locks.stet, src/lock_laws.stet, src/waiters.stet, src/deadlock.stet)
-- An operation that clashes with another transaction's lock has to wait, unless a spare copy helps.
-- A wait names just the transactions whose locks are in its way, and blames an operation of each that
-  clashes as stated. If some have taken another item from the front of the queue, it may name only
-  those.
-- A transaction never relies on a copy that other transactions' aborts could take away.
-- When another operation runs and a waiter isn't judged again, it would have had to wait for just the
-  same transactions.
-- Whether a waiter has to wait for a holder stays the same while its own item and sort of lock, that
-  holder's locks, the item's spare copies and what's next in the queue do.
-- The search for a deadlock finds one exactly when its transaction is on a cycle of recorded waits.
-- Only tested: that each operation takes its lock, and keeps it until its transaction ends; that the
-  recorded waits are up to date, which includes who is judged again when a transaction ends, against
-  whom, and in what order; that a wait for a spare copy is really needed; that it's safe for a take to
-  release its own transaction's lock from an earlier `first`; and when a deadlock is looked for, and
-  whom it aborts.
+An abort only fails if an inverse has nothing to work on. That's checked on every call, and it's only
+tested that the locks prevent it. It's also only tested that each aborted transaction is undone and
+logged.
 
-**Aborts and recovery** (src/database.stet, src/recovery_laws.stet)
-- An abort takes back all of its transaction's changes, and nobody else's. What it took from a queue
-  returns to the front in order, and what it added leaves the back. It's refused only if an inverse
-  has nothing to work on.
-- Recovery leaves nothing unfinished, and just the committed number of copies of each item. Aborts
-  in any order leave those numbers.
-- Undoing two transactions in either order also leaves the same queues, if both orders go through.
-  This assumes that they didn't take different items from one queue, which the locks prevent.
-- A checkpoint's records are never refused, and rebuild the same collections and inverses.
-- Only tested: that the engine undoes and logs each transaction that it aborts; that the locks keep
-  every inverse possible, so that aborts and recovery do go through; and that a recovered queue is in
-  commit order.
+### 2. An operation waits only for an unfinished one that it doesn't commute with
+It's proved that two operations in a row are judged to commute exactly when the other order gives the
+same answers and items. For some pairs, that depends on whether the item has a spare copy. It's proved
+that a wait is for just the transactions whose locks are in its way, and that the reason found for each
+is a real clash. If some took another item from the front of a queue, it may be for only those.
 
-**Conditions and retries** (src/answers.stet, src/retries.stet, src/laws.stet)
-- Given a try's named answers, a test passes just when it should, and never on a name with no answer.
-  An operation is skipped just when its test fails or `the NAME` has no item. Otherwise it's on the
-  item that it spells out, or the one that its name was given.
-- An answer is stored under the name that awaits it, and changes no other name's answer.
-- An operation's answer is always of the sort that its tests are checked against.
-- A victim is held for a retry just when it has one left, and that uses one up.
-- Only tested: that a try's named answers are its own, and never a "would answer" or an earlier try's;
-  which lines are mistakes; when a victim starts over, and with which lines; that it does so N times
-  at most; and that the store ends as if each committed transaction's lines had run once, alone, in
-  commit order.
+It's only tested that a wait for a spare copy is really needed, that each waiter is judged again when
+it should be and in the right order, and that the printed explanation is the reason that was found.
 
-**Drops** (src/database.stet, src/locks.stet, src/engine.stet, src/session.stet)
-- Only an existing, empty collection can be dropped. That removes it, and leaves the others' items and
-  all inverses as they were.
-- A `drop` line either logs its drop, or changes no collection or lock and logs nothing.
-- The check for who is using a collection overlooks no lock, and a drop leaves no locks under its name.
-- Only tested: that `dropped` is printed just when the drop is logged; which drops go through, and
-  which are refused and why, including finding the held-back and retried lines that name a collection;
-  that a dropped name acts as a fresh one; and a checkpoint's order.
+### 3. Committed answers match running the transactions alone, in commit order
+It's proved that an operation which clashes with another transaction's lock is judged to have to wait,
+unless a spare copy helps. It's also proved that the locks never let a transaction rely on a copy that
+others' aborts could take away.
 
-**The log** (src/engine.stet, src/runner.stet, src/store.stet, src/log_format.stet)
-- Replaying the engine's records gives the collections and inverses that it has in memory. There's a
-  record for each operation that changes something, and for each commit of such changes.
-- A run prints nothing on standard output until all the records so far have been appended to the log
-  file that it has open, and synced.
-- No transaction's line runs while a mebibyte of output is waiting to be printed.
-- A run takes a checkpoint only when no records are waiting to be appended, and appends nothing after
-  an append or a checkpoint has failed. A checkpoint only succeeds once it has saved a file durably,
-  and then opened one to append to.
-- A command opens at most one folder to change, creating it if need be. It changes files only through
-  that open folder, and never by a path.
-- If the reader leaves out the end of a log, the store only opens once that log has been replaced, and
-  it's only replaced once all its bytes have been saved durably in a new file.
-- The bytes of one undamaged write read back as the records that were written.
-- Past the checkpoint, damage is never reported where only zeros are left, as after a power cut. That
-  holds even if the zeros have replaced reported commits.
-- Only tested: the rest of opening a store, and keeping other commands out of it; a copy's name, and
-  that it's left alone; what a checkpoint saves; reading a whole log back; noticing damage, and telling
-  it from an unfinished write; reading scripts; and the words that are printed.
+The promise itself is only tested, against a simple model that runs one transaction at a time. It's
+also only tested that each operation does what the table of script lines says, that it takes its lock
+and keeps it until its transaction ends, and that a take may release the lock of its own earlier `first`.
 
-**Tests**
-- src/schedules.tests checks the engine against a serial model after every move: answers match every
-  commit order, an undo disturbs nobody, each wait is needed and explained, each wait in a deadlock
-  still holds, the victim's is the newest, and no deadlock is left. It runs every schedule of three
-  operations by two transactions on a few small collections, and 8,000 random schedules of four
-  transactions, with up to five items and three collections of a kind.
-- src/eager.tests compares the engine's events, in order, with those of a slow one that judges every
-  waiter again after every move, in 10,000 random schedules of up to twelve transactions.
-- src/main.tests runs 1,200 random scripts through the whole program. It compares the printed answers,
-  those of held-back lines included, and the reopened store with the model. Another 1,200 have names,
-  conditions and retries. It runs each committed transaction's lines alone on the model, and checks
-  each skip, hold and retry. In 600 more it checks each drop and refusal, and 100 are run both on
-  dropped names and on fresh ones.
-- It also tries simulated kills, power cuts and disk failures, mostly one at a time, on a fixed
-  script, on one that drops collections, on six random ones, on the checkpoint that a growing log sets
-  off, and on the recovery of a torn log. It swaps the store for another before each file operation of
-  a `run` and a `show`. test/large.sh has a real kill.
-- test/crowds.sh times 100,000 waiters behind one transaction, and one waiter behind 100,000, on each
-  kind of collection.
+### 4. No crash loses a reported commit or drop
+It's proved that each change, and each commit of changes, gets a record, and that replaying the records
+rebuilds what's in memory. A run prints nothing on standard output until all the records so far are
+written and synced, and it adds none after a write or a checkpoint has failed. One undamaged write reads
+back as it was written. A checkpoint's records rebuild the same store, and a checkpoint only succeeds
+once a file is safely on disk. If recovery goes through, it leaves nothing unfinished, and just the
+committed number of copies of each item.
 
-Checked on every call: a change or an inverse is only applied to a collection that it fits, and a
-collection is only dropped if nobody holds a lock on it.
+The promise itself is only tested, under simulated kills, power cuts and disk failures, and one real
+kill. It's also only tested that a checkpoint saves those records, that a whole log reads back, that
+damage is noticed, that recovery does go through, and that a recovered queue is in commit order.
+
+### Other rules
+| Subject | Proved | Only tested |
+|-|-|-|
+| Sets | A set never holds an item twice. | |
+| Deadlocks | The search finds one exactly when its transaction is on a cycle of recorded waits. | Those waits are up to date, the search runs when it should, and the right victim is aborted. |
+| Conditions | Given the named answers, a test passes just when it should. An operation is skipped just when its test fails or `the NAME` has no item, and is otherwise on the right item. | The named answers are the present try's own. |
+| Retries | A victim is held for a retry just when it has one left, and that uses one up. | It starts over at the right time, with the right lines, and N times at most. |
+| Drops | Only an empty collection is dropped, and the others keep their items. A `drop` line is logged, or else changes no collection. The check for who is using a collection, which is made on every drop, overlooks no lock. | The right drops go through, the printed reason is true, and a dropped name acts as a fresh one. |
+| Unreadable logs | A log whose end can't be read is only replaced once all its bytes are safely in a new file. Zeros after the last whole write are never reported as damage, even if they replaced commits. | The copy has the right name, and is left alone. |
+| Folders | A command opens at most one folder to change, and changes files only through it. | Other commands are kept out, and a run stops if its store is removed. |
+| Scripts | | Lines are read as described, mistakes are refused, and the right words are printed. |
+
+## Working on it
+`stet prove --thorough` checks the proofs, and `stet test --thorough --scripts` runs all the tests.
+SPEC.md is the owner's brief, and NOTES.md has the rules that must always hold, and the finer ones.
+
+A line goes from src/runner.stet to src/session.stet, which holds lines back and retries victims, and
+then to src/engine.stet. That asks src/locks.stet whether it has to wait, and changes src/database.stet.
+src/store.stet keeps the log, and src/report.stet words the output. Claims stand beside their code, and
+in the files whose names end in `laws.stet`. `stet prove --list-claims` lists them.
+
+Most test files have plain cases for the module or subject in their name. These go further:
+- src/schedules.tests checks the first three promises, and deadlocks, against the model after every
+  move. It runs every schedule of three operations by two transactions on a few small collections, and
+  8,000 random schedules of four transactions.
+- src/eager.tests compares the order of events with that of a slow engine which judges every waiter
+  again after every move, in 10,000 random schedules of up to twelve transactions.
+- src/random_scripts.tests runs 3,000 random scripts through the whole program, some with conditions,
+  retries or drops. It compares what they print, and the reopened store, with the model.
+- src/faults.tests tries kills, power cuts and disk failures, mostly one at a time, and
+  src/recovery.tests tries them on the recovery of a torn log.
+- src/folders.tests swaps the store for another before each file operation of a `run` and a `show`.
+- test/large.sh and test/crowds.sh run the built program on a million changes and on 100,000 waiters.
